@@ -1,8 +1,11 @@
 // Stretches of time in a recording.
 import json { Json }
 
-// Milliseconds from the start of a recording, up to the largest that every JSON reader keeps exact.
-pub type Millis = Int where 0 <= it < 1 << 53
+// The largest number that every JSON reader keeps exact.
+pub const max_millis = (1 << 53) - 1
+
+// Milliseconds from the start of a recording.
+pub type Millis = Int where 0 <= it <= max_millis
 
 // The moments from `start_ms` up to, but not including, `end_ms`. An empty span is refused, since
 // it would overlap nothing and so slip past every restriction.
