@@ -1,0 +1,75 @@
+// Replaces the names that a narrator asked to hide, and leaves the rest of a text as it is.
+import json { Json }
+import unicode
+import ./tokens { Token, tokenize }
+
+pub data Pseudonym { name: Name, replacement: Name }
+pub Pseudonym is Json
+
+pub type Name = Text where it.chars.any(c => unicode.is_letter(c)), "has to have a letter"
+
+// Pseudonyms, by the key of the first token of their names.
+pub type Names { by_first_key: Map<Text, List<Entry>> }
+
+type Entry { pseudonym: Pseudonym, keys: List<Text> }
+
+pub fn Names.new(pseudonyms: [Pseudonym]) -> Names {
+  var by_first_key = Map<Text, List<Entry>>()
+  for pseudonym in pseudonyms {
+    keys = tokenize(pseudonym.name).map(token => token.key)
+    by_first_key.get_or_insert(keys[0], []).push(Entry { pseudonym, keys })
+  }
+
+  Names { by_first_key }
+}
+
+// Returns `text` with each name replaced. What's put in isn't searched again, so two people can
+// even swap names.
+pub fn Names.replace_in(self, text: Str) -> Text {
+  found = tokenize(text)
+  var output = "", done = 0
+  for at, token in found {
+    entry = @best_match(text, found[at..]) else continue
+    end = found[at + entry.keys.size - 1].end
+    if end <= done { continue }
+
+    // Two names may share a word, as "Anne Marie" and "Marie Roy" do in "Anne Marie Roy".
+    output.add(if token.start < done { " " } else { text[done..token.start] })
+    output.add(entry.pseudonym.replacement)
+    done = end
+  }
+
+  output + text[done..]
+}
+
+// Returns the longest name that `rest` begins with. Of names that differ only in accents or
+// capitals, such as Côté and Cote, it prefers the one that's spelled as the text is.
+fn Names.best_match(self, text: Str, rest: [Token]) -> Entry? {
+  entries = try @by_first_key.get(rest[0].key)
+  entries.filter(entry => entry.begins(text, rest)).min_by(entry => {
+    written = text[rest[0].start..rest[entry.keys.size - 1].end]
+    (-entry.keys.size, unicode.name_key(written) != unicode.name_key(entry.pseudonym.name))
+  })
+}
+
+fn Entry.begins(self, text: Str, rest: [Token]) -> Bool {
+  if rest.size < @keys.size { return false }
+  for at, key in @keys {
+    if rest[at].key != key { return false }
+  }
+
+  is_ordinary_word = @keys.size == 1
+    and is_lower_case(text[rest[0].start..rest[0].end])
+    and not is_lower_case(@pseudonym.name)
+  not is_ordinary_word and not ends_in_not(rest[@keys.size - 1..])
+}
+
+// "Don't" isn't about Don, though "Don's" is.
+fn ends_in_not(rest: [Token]) -> Bool {
+  [word, mark, ending, ..] = rest else return false
+  word.key.ends_with("n") and mark.key == "'" and ending.key == "t" and mark.end == ending.start
+}
+
+fn is_lower_case(word: Str) -> Bool {
+  word.chars.any(c => unicode.is_lower(c)) and not word.chars.any(c => unicode.is_upper(c))
+}

@@ -1,0 +1,88 @@
+import ./samples { pseudonym }
+
+fn replaced(text: Str) -> Text {
+  Names.new([
+    pseudonym("Marie", "Anne"),
+    pseudonym("Marie Tremblay", "Mme Roy"),
+    pseudonym("Hélène Lebœuf", "Claire"),
+    pseudonym("Jean-Paul O'Neil", "Luc"),
+    pseudonym("Don", "Bill"),
+    pseudonym("陈美", "林芳"),
+    pseudonym("ᐊᓂ", "ᓕᓴ"),
+  ]).replace_in(text)
+}
+
+test "the longest name wins, and what's around it is kept" {
+  expect replaced("  Marie Tremblay?\tOui,  Marie!\n") == "  Mme Roy?\tOui,  Anne!\n"
+  expect replaced("Marie. Tremblay") == "Anne. Tremblay"
+  expect replaced("Marie's, «Marie», d’Hélène Lebœuf") == "Anne's, «Anne», d’Claire"
+}
+
+test "a name is found however it was typed" {
+  expect replaced(
+    each(
+      "HELENE LEBOEUF",
+      "hélène lebœuf",
+      "He\u{301}le\u{300}ne\u{a0}Lebœuf",
+      "Hé\u{ad}lène \n Lebœuf",
+    )
+  ) == "Claire"
+  expect replaced(each("Jean Paul O’Neil", "Jean\u{2011}Paul OʼNeil")) == "Luc"
+}
+
+test "a name is found in other scripts" {
+  expect replaced("我叫陈美。") == "我叫林芳。"
+  expect replaced("ᐅᕙᖓ ᐊᓂ.") == "ᐅᕙᖓ ᓕᓴ."
+}
+
+test "ordinary words are left alone" {
+  text = each("", "il se marie", "Mariette et Rosemarie", "Don't go, don't", "Donald")
+  expect replaced(text) == text
+}
+
+test "a word in lower case is replaced if the register lists it that way" {
+  expect Names.new([pseudonym("mémère", "Nan")]).replace_in("Mémère, mémère") == "Nan, Nan"
+}
+
+test "names that differ only in accents keep their own pseudonyms" {
+  names = Names.new([pseudonym("Cote", "Hill"), pseudonym("Côté", "Roy")])
+  expect names.replace_in("Côté, Cote, Coté") == "Roy, Hill, Hill"
+}
+
+test "two names that share a word are both hidden" {
+  names = Names.new([pseudonym("Anne Marie", "Jo"), pseudonym("Marie Roy", "Mme X")])
+  expect names.replace_in("Anne Marie Roy came") == "Jo Mme X came"
+}
+
+test "a name or a replacement with no letter can't be read" {
+  text = each(`{"name": " - ", "replacement": "A"}`, `{"name": "A", "replacement": ""}`)
+  expect json.try_decode<Pseudonym>(text) is none
+}
+
+table Word | said: Str | shown: Str {
+  ann      | "Ann"     | "Bea"
+  bea      | "BÉA"     | "Ann"
+  cy_lee   | "Cy  Lee" | "Ann Bea"
+  annex    | "Annex"   | "Annex"
+  plain    | "été"     | "été"
+}
+
+table Gap | text: Str {
+  space   | " "
+  comma   | ",\n"
+  dash    | "—"
+  quote   | "’s "
+}
+
+test "only the names change, and each just once" (sentence: List<(Word, Gap)>) {
+  names =
+    Names.new([pseudonym("Ann", "Bea"), pseudonym("Béa", "Ann"), pseudonym("Cy Lee", "Ann Bea")])
+  said = sentence.map(((word, gap)) => word.said + gap.text).join("")
+  expect names.replace_in(said) == sentence.map(((word, gap)) => word.shown + gap.text).join("")
+}
+
+test "any name is found between any two texts" (name: Name, before: Text, after: Text) {
+  names = Names.new([Pseudonym { name, replacement: "Zzyzx" }])
+  expect names.replace_in("{before} {name} . {after}").contains("Zzyzx")
+  expect Names.new([]).replace_in(before) == before
+}
