@@ -1,7 +1,8 @@
 // Values that the tests of several modules share.
-import ./consent { Answer, Terms }
+import ./consent { Answer, Consent, Terms, confirm }
 import ./names { Pseudonym }
 import ./spans { Millis, Span }
+import ./transcript { Passage }
 
 pub fn span(start_ms: Millis, end_ms: Millis) -> Span { Span { start_ms, end_ms } }
 
@@ -13,4 +14,12 @@ pub fn no_terms() -> Terms {
 
 pub fn granted(terms: Terms = no_terms()) -> Answer {
   Answer { interview: "mill", audience: "schools", status: :granted, terms }
+}
+
+pub fn consent_to(terms: Terms) -> Consent {
+  confirm(granted(terms), "mill", "schools", Moment.epoch()) catch _ { panic("it's granted") }
+}
+
+pub fn passage(start_ms: Millis, end_ms: Millis, text: Str, speaker: Str = "Marie") -> Passage {
+  Passage { time: span(start_ms, end_ms), speaker, text }
 }
