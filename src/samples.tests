@@ -1,8 +1,10 @@
 // Values that the tests of several modules share.
+import json
 import ./consent { Answer, Consent, Terms, confirm }
+import ./excerpt { Excerpt }
 import ./names { Pseudonym }
 import ./spans { Millis, Span }
-import ./transcript { Passage }
+import ./transcript { Passage, Transcript }
 
 pub fn span(start_ms: Millis, end_ms: Millis) -> Span { Span { start_ms, end_ms } }
 
@@ -22,4 +24,14 @@ pub fn consent_to(terms: Terms) -> Consent {
 
 pub fn passage(start_ms: Millis, end_ms: Millis, text: Str, speaker: Str = "Marie") -> Passage {
   Passage { time: span(start_ms, end_ms), speaker, text }
+}
+
+// Returns all of an unedited interview, as the terms allow.
+pub fn excerpt_of(passages: [Passage], terms: Terms) -> Excerpt {
+  unedited = json.object()
+    .put("id", "mill-full")
+    .put("interview", "mill")
+    .raw_list("edits", [])
+    .put("passages", copy passages)
+  Excerpt.of(json.decode<Transcript>(unedited.finish()), span(0, 1000), consent_to(terms))
 }

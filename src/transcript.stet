@@ -6,6 +6,7 @@ import ./spans { Span, covers }
 
 // `time` is in the recording as it is after all of its edits.
 pub data Passage { time: Span, speaker: Text, text: Text }
+pub Passage is Json
 
 // `edits` has no default, since a history that went missing would pass for an unedited recording.
 // The passages are private, so that other modules can only get them from `screen`.
