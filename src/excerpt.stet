@@ -30,7 +30,7 @@ pub fn Excerpt.of(transcript: Transcript, wanted: Span, consent: Consent) -> Exc
   var blocks = group(screened)
   for edit block in blocks {
     if edit block is :turn(turn) {
-      turn.speaker = names.replace_in(turn.speaker)
+      turn.speaker = names.replace_in(turn.speaker, :label)
       turn.words = names.replace_in(turn.words)
     }
   }

@@ -37,3 +37,9 @@ test "an excerpt that's all restricted has no credit to show whose it was" {
   excerpt = excerpt_of([passage(0, 1, "a"), passage(1, 2, "b")], terms)
   expect excerpt == Excerpt { ..Excerpt.left_out(), withheld_count: 2 }
 }
+
+test "a speaker's label is a name even in lower case" {
+  terms = Terms { ..no_terms(), pseudonyms: [pseudonym("Rose", "Anne")] }
+  excerpt = excerpt_of([passage(0, 1, "The river rose.", speaker: "rose")], terms)
+  expect excerpt.blocks == [turn("Anne", "The river rose.")]
+}

@@ -23,13 +23,16 @@ pub fn Names.new(pseudonyms: [Pseudonym]) -> Names {
   Names { by_first_key }
 }
 
+// In prose, "rose" is an ordinary word. As a speaker's label, it can only be Rose.
+pub type Context = prose | label
+
 // Returns `text` with each name replaced. What's put in isn't searched again, so two people can
 // even swap names.
-pub fn Names.replace_in(self, text: Str) -> Text {
+pub fn Names.replace_in(self, text: Str, context: Context = :prose) -> Text {
   found = tokenize(text)
   var output = "", done = 0
   for at, token in found {
-    entry = @best_match(text, found[at..]) else continue
+    entry = @best_match(text, found[at..], context) else continue
     end = found[at + entry.keys.size - 1].end
     if end <= done { continue }
 
@@ -44,21 +47,22 @@ pub fn Names.replace_in(self, text: Str) -> Text {
 
 // Returns the longest name that `rest` begins with. Of names that differ only in accents or
 // capitals, such as Côté and Cote, it prefers the one that's spelled as the text is.
-fn Names.best_match(self, text: Str, rest: [Token]) -> Entry? {
+fn Names.best_match(self, text: Str, rest: [Token], context: Context) -> Entry? {
   entries = try @by_first_key.get(rest[0].key)
-  entries.filter(entry => entry.begins(text, rest)).min_by(entry => {
+  entries.filter(entry => entry.begins(text, rest, context)).min_by(entry => {
     written = text[rest[0].start..rest[entry.keys.size - 1].end]
     (-entry.keys.size, unicode.name_key(written) != unicode.name_key(entry.pseudonym.name))
   })
 }
 
-fn Entry.begins(self, text: Str, rest: [Token]) -> Bool {
+fn Entry.begins(self, text: Str, rest: [Token], context: Context) -> Bool {
   if rest.size < @keys.size { return false }
   for at, key in @keys {
     if rest[at].key != key { return false }
   }
 
-  is_ordinary_word = @keys.size == 1
+  is_ordinary_word = context is :prose
+    and @keys.size == 1
     and is_lower_case(text[rest[0].start..rest[0].end])
     and not is_lower_case(@pseudonym.name)
   not is_ordinary_word and not ends_in_not(rest[@keys.size - 1..])
