@@ -1,0 +1,99 @@
+// Gathers what a request asks for. A failure costs only the excerpts that depend on it.
+import error
+import json { Json }
+import tasks
+import ./consent { Answer, Consent }
+import ./excerpt { Excerpt }
+import ./names { Names, Pseudonym }
+import ./servers { Servers }
+import ./spans { Span }
+import ./transcript { Transcript }
+
+const calls_at_once = 8
+
+pub data Request { title: Filled, audience: Filled, excerpts: List<Wanted> }
+  where not excerpts.is_empty(), "asks for no excerpts"
+
+pub Request is Json
+
+// `time` is in the transcript's own times, and is left out to ask for all of it.
+pub data Wanted { transcript: Filled, time: Span? }
+
+pub type Filled = Text where not it.is_blank(), "can't be blank"
+
+// There's an outcome for each of the request's excerpts, in its order.
+pub data Assembled { title: Text, outcomes: List<Outcome> }
+pub type Outcome = included(Excerpt) | left_out(LogLine)
+
+type Fetched<T> = arrived(T) | failed(LogLine)
+data LeftOut { reason: LogLine }
+
+pub fn assemble(servers: Servers, request: Request) -> Assembled {
+  ids = Set.of(request.excerpts.map(wanted => Text(wanted.transcript))).keys()
+  transcripts = fetch_each(ids, id => servers.transcript(id))
+
+  // Consent is asked for last, so that it's as recent as it can be when the packet is written.
+  var interviews = Set<Text>()
+  for _, fetched in transcripts {
+    if fetched is :arrived(transcript) { interviews.add(transcript.interview) }
+  }
+
+  answers = fetch_each(interviews.keys(), id => servers.consent_answer(id, request.audience))
+
+  now = Clock.now()
+  var outcomes = List<Outcome>(), pseudonyms = Map<Text, List<Pseudonym>>()
+  for wanted in request.excerpts {
+    outcomes.push(
+      {
+        transcript = transcript_from(transcripts[wanted.transcript])
+        consent =
+          consent_from(answers[transcript.interview], transcript.interview, request.audience, now)
+        pseudonyms[consent.interview] = consent.terms.pseudonyms
+        Outcome.included(take_excerpt(transcript, wanted, consent))
+      } catch e {
+        :left_out(e.reason)
+      }
+    )
+  }
+
+  names = Names.new(pseudonyms.values().flat_map(each_list => each_list))
+  Assembled { title: names.replace_in(request.title), outcomes }
+}
+
+fn fetch_each<T: Owned>(
+  ids: [Text],
+  fetch: concurrent fn(Str) -> T fails error.Error,
+) -> Map<Text, Fetched<T>> {
+  Map.of_pairs(tasks.map(ids, max_tasks: calls_at_once, id => {
+    (id, Fetched.arrived(fetch(id)) catch e { :failed("{e}") })
+  }))
+}
+
+fn transcript_from(fetched: Fetched<Transcript>) -> read Transcript {
+  match fetched {
+    :arrived(transcript) => transcript
+    :failed(reason) => fail LeftOut { reason: "can't get the transcript: {reason}" }
+  }
+}
+
+fn consent_from(fetched: Fetched<Answer>, interview: Str, audience: Str, now: Moment) -> Consent {
+  match fetched {
+    :arrived(answer) => consent.confirm(answer, interview, audience, now) catch refusal {
+      fail LeftOut { reason: refusal.reason }
+    }
+    :failed(reason) => fail LeftOut { reason: "can't confirm consent: {reason}" }
+  }
+}
+
+fn take_excerpt(transcript: Transcript, wanted: Wanted, consent: Consent) -> Excerpt {
+  time = wanted.time else Span { start_ms: 0, end_ms: spans.max_millis }
+  excerpt = Excerpt.of(transcript, time, consent) catch mismatch {
+    fail LeftOut { reason: "can't use the transcript: {mismatch.reason}" }
+  }
+
+  if excerpt.released_count + excerpt.withheld_count == 0 {
+    fail LeftOut { reason: "the transcript has no passage in the time asked for" }
+  }
+
+  excerpt
+}

@@ -1,0 +1,216 @@
+// These tests run the real main against fakes of the two servers, on a simulated machine. Each
+// begins on 2027-03-01 at 09:00 UTC.
+import server/scenarios {
+  Behavior, CommandResult, FakeResponse, PeerRequest, Peers, checkpoint, peer_address, read_file,
+  run_command, set_peer, set_peer_behavior, write_file,
+}
+
+with scenarios
+
+// ## The fake servers
+
+// The radio cut opens with the original's last ten seconds, and then plays its first twenty.
+const mill_radio = `
+  {"id": "mill-radio", "interview": "mill",
+   "edits": [{"clips": [{"start_ms": 50000, "end_ms": 60000}, {"start_ms": 0, "end_ms": 20000}]}],
+   "passages": [
+     {"time": {"start_ms": 0, "end_ms": 10000}, "speaker": "Marie", "text": "I miss the mill."},
+     {"time": {"start_ms": 10000, "end_ms": 20000}, "speaker": "Marie", "text": "Paul lit the fire."},
+     {"time": {"start_ms": 20000, "end_ms": 30000}, "speaker": "Host", "text": "Thanks, Marie."}]}
+  `
+
+const farm_full = `
+  {"id": "farm-full", "interview": "farm", "edits": [],
+   "passages": [{"time": {"start_ms": 0, "end_ms": 9000}, "speaker": "Ivan", "text": "Marie grew flax."}]}
+  `
+
+const mill_terms = `
+  {"restrictions": [{"start_ms": 4000, "end_ms": 5000}], "credits": ["Told by Marie."],
+   "pseudonyms": [{"name": "Marie", "replacement": "Anne"}], "expires": "2028-01-01T00:00:00Z"}
+  `
+
+const open_terms = `{"restrictions": [], "pseudonyms": [], "credits": ["Farm Museum"]}`
+
+shared type Archive { mill_status: Text = "granted" }
+
+Archive is Peers {
+  fn respond(edit self, request: PeerRequest) -> FakeResponse {
+    expect request.header("authorization") == "Bearer {request.peer}-token"
+    match request.route {
+      ["GET", "transcripts", "mill-radio"] => FakeResponse { body: mill_radio }
+      ["GET", "transcripts", "farm-full"] => FakeResponse { body: farm_full }
+      ["GET", "consent", "mill", "schools"] => answer("mill", "schools", @mill_status, mill_terms)
+      ["GET", "consent", "mill", "researchers"] =>
+        answer("mill", "researchers", "granted", open_terms)
+      ["GET", "consent", "farm", audience] => answer("farm", audience, "granted", open_terms)
+      else => FakeResponse { status: 404 }
+    }
+  }
+}
+
+with Peers = Archive {}
+
+fn answer(interview: Str, audience: Str, status: Str, terms: Str) -> FakeResponse {
+  about = json.object().put("interview", interview).put("audience", audience)
+  FakeResponse { body: about.put("status", status).raw("terms", terms).finish() }
+}
+
+// ## Running the tool
+
+const both = `
+  {"title": "Marie at work", "audience": "schools",
+   "excerpts": [{"transcript": "mill-radio"}, {"transcript": "farm-full"}]}
+  `
+
+fn with_archive(scene: fn()) {
+  variables: [Str] = [
+    "TRANSCRIPTS_URL={peer_address("transcripts")}",
+    "TRANSCRIPTS_TOKEN=transcripts-token",
+    "CONSENT_URL={peer_address("register")}",
+    "CONSENT_TOKEN=register-token",
+  ]
+  scenarios.run(main, autostart: false, settings: variables, files: [("request", both)], scene)
+}
+
+fn make_packet() -> CommandResult { run_command("request --out packet") }
+
+// Returns the text of each line of the packet's body.
+fn packet_lines() -> List<Text> {
+  page = read_file("packet") else return []
+  page.lines()
+    .filter(line => line.starts_with("<h") or line.starts_with("<p"))
+    .map(line => { Text((line.cut('>').1 else "").cut('<').0) })
+}
+
+const mill_lines: List<Text> = [
+  "Anne", "I miss the mill.", "[Withheld]", "Host", "Thanks, Anne.", "Told by Anne.",
+]
+
+const farm_lines: List<Text> = ["Ivan", "Marie grew flax.", "Farm Museum"]
+const mark_alone: List<Text> = ["[Withheld]"]
+
+fn packet_of(title: Str, first: List<Text>, second: List<Text>) -> List<Text> {
+  var lines: List<Text> = [title, "Prepared for: schools", "Excerpt 1"]
+  lines.extend(first)
+  lines.push("Excerpt 2")
+  lines + second
+}
+
+// ## Tests
+
+test "each interview is released on its own terms" {
+  with_archive(() => {
+    expect make_packet() == CommandResult {
+      stdout: "excerpt 1: 2 released, 1 withheld\nexcerpt 2: 1 released, 0 withheld\n",
+    }
+
+    expect packet_lines() == packet_of("Anne at work", mill_lines, farm_lines)
+  })
+}
+
+test "another audience has other terms" {
+  with_archive(() => {
+    write_file("request", both.replace("schools", "researchers"))
+    expect make_packet().exit_code == 0
+    expect read_file("packet")?.contains("I miss the mill.\nPaul lit the fire.") == true
+  })
+}
+
+test "excerpts come in the order asked for, and share one answer from each server" {
+  with_archive(() => {
+    write_file(
+      "request",
+      `
+        {"title": "Mill", "audience": "schools", "excerpts": [
+          {"transcript": "mill-radio", "time": {"start_ms": 25000, "end_ms": 26000}},
+          {"transcript": "mill-radio", "time": {"start_ms": 0, "end_ms": 10000}}]}
+        `,
+    )
+    since = checkpoint()
+    expect make_packet().exit_code == 0
+    expect packet_lines() == packet_of(
+      "Mill",
+      ["Host", "Thanks, Anne.", "Told by Anne."],
+      ["Anne", "I miss the mill.", "Told by Anne."],
+    )
+    expect since.outgoing_calls("GET").size == 2
+  })
+}
+
+test "once consent is withdrawn, the next packet has nothing from that interview" {
+  with_archive(() => {
+    expect make_packet().exit_code == 0
+    Peers.mill_status = "withdrawn"
+    run = make_packet()
+    expect run.exit_code == 1
+    expect run.stderr == "excerpt 1 is left out: consent isn't granted for this audience\n"
+    expect packet_lines() == packet_of("Marie at work", mark_alone, farm_lines)
+  })
+}
+
+test "if consent can't be confirmed, an earlier download isn't used" {
+  path = "/consent/mill"
+  trouble = each(
+    Behavior { path, response: :status(404) },
+    Behavior { path, response: :status(503) },
+    Behavior { path, response: :drop },
+    Behavior { path, delay: 1h },
+    Behavior { path, body: "<html>Sign in</html>" },
+    Behavior { path, body: answer("farm", "schools", "granted", open_terms).body },
+    Behavior { path, body: answer("mill", "researchers", "granted", open_terms).body },
+    Behavior {
+      path,
+      body: answer("mill", "schools", "granted", mill_terms.replace("2028", "2027")).body,
+    },
+  )
+  with_archive(() => {
+    expect make_packet().exit_code == 0
+    set_peer_behavior("register", trouble)
+    expect make_packet().exit_code == 1
+    expect packet_lines() == packet_of("Marie at work", mark_alone, farm_lines)
+  })
+}
+
+test "consent that expires while the register is answering doesn't count" {
+  with_archive(() => {
+    terms = mill_terms.replace("2028-01-01T00:00:00Z", "2027-03-01T09:00:10Z")
+    body = answer("mill", "schools", "granted", terms).body
+    set_peer_behavior("register", Behavior { path: "/consent/mill", body, delay: 20s })
+    expect make_packet().stderr == "excerpt 1 is left out: consent has expired\n"
+  })
+}
+
+test "a transcript that's missing, or has nothing in the time asked for, is reported" {
+  with_archive(() => {
+    late = `"farm-full", "time": {"start_ms": 9000, "end_ms": 9001}`
+    id = each("gone", "..", "../consent/mill/schools")
+    write_file("request", both.replace("mill-radio", id).replace(`"farm-full"`, late))
+    run = make_packet()
+    expect run.exit_code == 1
+    expect run.stderr.contains("excerpt 1 is left out: can't get the transcript")
+    expect run.stderr.contains("excerpt 2 is left out: the transcript has no passage in the time")
+    expect packet_lines() == packet_of("Marie at work", mark_alone, mark_alone)
+  })
+}
+
+test "a mistaken request is refused before anything is fetched or written" {
+  request = each(
+    both.replace(`"schools"`, `" "`),
+    both.replace(`"farm-full"`, `"farm-full", "from": 5`),
+    `{"title": "Mill", "audience": "schools", "excerpts": []}`,
+  )
+  with_archive(() => {
+    write_file("request", request)
+    since = checkpoint()
+    expect make_packet().exit_code == 2
+    expect read_file("packet") is none and since.outgoing_calls("GET").is_empty()
+  })
+}
+
+test "the packet can't replace the request, and one that can't be saved is reported" {
+  with_archive(() => {
+    expect run_command("request --out ./request").exit_code == 2
+    expect read_file("request") == both
+    expect run_command("request --out nowhere/packet").exit_code == 3
+  })
+}
