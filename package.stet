@@ -7,3 +7,4 @@ limits src/main.stet
   may read $1
   may edit $--out
   only src/servers may use network
+  only src/main, src/packet_file may use files

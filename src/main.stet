@@ -8,6 +8,7 @@ import json
 import ./assembly { Outcome, Request }
 import ./excerpt { Excerpt }
 import ./packet
+import ./packet_file
 import ./servers
 
 // Writes a reading packet of oral history excerpts, as far as their narrators consent. Set
@@ -21,15 +22,13 @@ Options is cli.Cli { request as "REQUEST", out as "-o --out PACKET" }
 
 type Failure = bad_input(LogLine) | not_written(LogLine)
 
-fn run(options: Options) -> List<Outcome> {
-  request = json.decode_strict<Request>(io.read(options.request.path())) catch e {
-    fail Failure.bad_input("can't read the request: {e}")
-  }
+// No server is asked until an earlier packet is out of the way.
+claim before assembly.assemble(_, _) { packet_file.reserve returned _ }
 
-  if io.is_same_file(options.request.path(), options.out.path()) catch e {
-    fail Failure.not_written("can't write the packet: {e}")
-  } {
-    fail Failure.bad_input("the packet would overwrite the request")
+fn run(options: Options) -> List<Outcome> {
+  request = read_request(options)
+  place = packet_file.reserve(options.out.path()) catch e {
+    fail Failure.not_written("can't write the packet, so any earlier one is still there: {e}")
   }
 
   sources = servers.from_env() catch e { fail Failure.bad_input("{e}") }
@@ -39,12 +38,28 @@ fn run(options: Options) -> List<Outcome> {
     :left_out(_) => Excerpt.left_out()
   })
 
-  page = packet.render(assembled.title, request.audience, excerpts)
-  io.save(options.out.path(), page.text()) catch e {
+  place.fill(packet.render(assembled.title, request.audience, excerpts)) catch e {
     fail Failure.not_written("can't write the packet: {e}")
   }
 
   assembled.outcomes
+}
+
+fn read_request(options: Options) -> Request {
+  path = options.request.path()
+  request = json.decode_strict<Request>(io.read(path)) catch e {
+    fail Failure.bad_input("can't read the request: {e}")
+  }
+
+  is_overwritten = io.is_same_file(path, options.out.path()) catch e {
+    fail Failure.not_written("can't write the packet: {e}")
+  }
+
+  if is_overwritten {
+    fail Failure.bad_input("the packet would overwrite the request")
+  }
+
+  request
 }
 
 // This is for the project's staff, so unlike the packet, it gives reasons.

@@ -1,8 +1,9 @@
 // These tests run the real main against fakes of the two servers, on a simulated machine. Each
 // begins on 2027-03-01 at 09:00 UTC.
+import tasks
 import server/scenarios {
   Behavior, CommandResult, FakeResponse, PeerRequest, Peers, checkpoint, peer_address, read_file,
-  run_command, set_peer, set_peer_behavior, write_file,
+  run_command, set_peer_behavior, start_command, wait, write_file,
 }
 
 with scenarios
@@ -212,5 +213,75 @@ test "the packet can't replace the request, and one that can't be saved is repor
     expect run_command("request --out ./request").exit_code == 2
     expect read_file("request") == both
     expect run_command("request --out nowhere/packet").exit_code == 3
+  })
+}
+
+fn has_mill_words() -> Bool { read_file("packet")?.contains("I miss the mill.") == true }
+
+test "an earlier packet is gone while the register is still being asked" {
+  with_archive(() => {
+    expect make_packet().exit_code == 0 and has_mill_words()
+    set_peer_behavior("register", Behavior { delay: 20s })
+    process = start_command("request --out packet")
+    wait(5s)
+    expect not has_mill_words()
+    expect process.wait_for_exit(1m) == 0 and has_mill_words()
+  })
+}
+
+test "an earlier packet is gone if the register's address is wrong" {
+  with_archive(() => {
+    expect make_packet().exit_code == 0
+    expect run_command("CONSENT_URL=nonsense request --out packet").exit_code == 2
+    expect not has_mill_words()
+  })
+}
+
+test "a slow run can't overwrite the packet of a later one, which saw consent withdrawn" {
+  with_archive(() => {
+    set_peer_behavior("register", Behavior { path: "/consent/farm", delay: 20s })
+    (slow, later) = tasks.all(
+      () => make_packet(),
+      () => {
+        _ = tasks.sleep(5s)
+        Peers.mill_status = "withdrawn"
+        set_peer_behavior("register", Behavior {})
+        make_packet()
+      },
+    )
+    expect slow.exit_code == 3 and slow.stderr.contains("another run")
+    expect later.exit_code == 1
+    expect packet_lines() == packet_of("Marie at work", mark_alone, farm_lines)
+  })
+}
+
+test "whatever fails, each interview is released on its terms or not at all" {
+  with_archive(() => {
+    run = simulate(() => make_packet())
+    whole = packet_of("Anne at work", mill_lines, farm_lines)
+    partial = [
+      packet_of("Anne at work", mill_lines, mark_alone),
+      packet_of("Marie at work", mark_alone, farm_lines),
+      packet_of("Marie at work", mark_alone, mark_alone),
+    ]
+    lines = packet_lines()
+    match run.exit_code {
+      0 => expect lines == whole
+      1 => expect partial.has(lines)
+      else => expect lines.is_empty() or lines == whole or partial.has(lines)
+    }
+
+    expect make_packet().exit_code == 0 and packet_lines() == whole
+  })
+}
+
+test "whatever fails, a withdrawn interview is gone once any server has been asked" {
+  with_archive(() => {
+    expect make_packet().exit_code == 0
+    Peers.mill_status = "withdrawn"
+    since = checkpoint()
+    run = simulate(() => make_packet())
+    expect run.exit_code != 0
+    if not since.outgoing_calls("GET").is_empty() { expect not has_mill_words() }
   })
 }
