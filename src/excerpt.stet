@@ -10,6 +10,7 @@ pub type Excerpt {
   pub readonly credits: List<Text>,
   pub readonly released_count: Size,
   pub readonly withheld_count: Size,
+  pub readonly has_lookalike: Bool = false,  // a word that's left may be a hidden name
 }
 
 pub type Block = turn(Turn) | mark
@@ -35,9 +36,15 @@ pub fn Excerpt.of(transcript: Transcript, wanted: Span, consent: Consent) -> Exc
     }
   }
 
+  credits = consent.terms.credits.map(credit => names.replace_in(credit))
+  has_lookalike = credits.any(credit => names.has_lookalike(credit))
+    or blocks.any(
+      block => block is :turn(turn) and names.has_lookalike("{turn.speaker} {turn.words}")
+    )
   Excerpt {
     blocks,
-    credits: consent.terms.credits.map(credit => names.replace_in(credit)),
+    credits,
+    has_lookalike,
     released_count: screened.size - withheld_count,
     withheld_count,
   }

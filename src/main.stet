@@ -66,9 +66,16 @@ fn read_request(options: Options) -> Request {
 fn report(outcomes: [Outcome]) {
   for at, outcome in outcomes {
     match outcome {
-      :included(excerpt) => Console.line(
-        "excerpt {at + 1}: {excerpt.released_count} released, {excerpt.withheld_count} withheld"
-      )
+      :included(excerpt) => {
+        Console.line(
+          "excerpt {at + 1}: {excerpt.released_count} released, {excerpt.withheld_count} withheld"
+        )
+        if excerpt.has_lookalike {
+          Log.line(
+            "excerpt {at + 1} needs a look: a word in it resembles a name that's to be hidden"
+          )
+        }
+      }
       :left_out(reason) => Log.line("excerpt {at + 1} is left out: {reason}")
     }
   }

@@ -285,3 +285,15 @@ test "whatever fails, a withdrawn interview is gone once any server has been ask
     if not since.outgoing_calls("GET").is_empty() { expect not has_mill_words() }
   })
 }
+
+test "staff are told if part of a hidden name is left in an excerpt" {
+  with_archive(() => {
+    terms = mill_terms.replace(`"name": "Marie"`, `"name": "Marie Tremblay"`)
+    body = answer("mill", "schools", "granted", terms).body
+    set_peer_behavior("register", Behavior { path: "/consent/mill", body })
+    run = make_packet()
+    expect run.exit_code == 0
+    expect run.stderr
+      == "excerpt 1 needs a look: a word in it resembles a name that's to be hidden\n"
+  })
+}

@@ -8,19 +8,34 @@ pub Pseudonym is Json
 
 pub type Name = Text where it.chars.any(c => unicode.is_letter(c)), "has to have a letter"
 
-// Pseudonyms, by the key of the first token of their names.
-pub type Names { by_first_key: Map<Text, List<Entry>> }
+pub type Names {
+  by_first_key: Map<Text, List<Entry>>,  // pseudonyms, by the first token of their names
+  hidden_words: List<Text>,              // the keys of the names' main words
+  shown_words: Set<Text>,                // the keys of the replacements' words
+}
 
 type Entry { pseudonym: Pseudonym, keys: List<Text> }
 
 pub fn Names.new(pseudonyms: [Pseudonym]) -> Names {
   var by_first_key = Map<Text, List<Entry>>()
+  var hidden_words = List<Text>()
+  var shown_words = Set<Text>()
   for pseudonym in pseudonyms {
     keys = tokenize(pseudonym.name).map(token => token.key)
     by_first_key.get_or_insert(keys[0], []).push(Entry { pseudonym, keys })
+    hidden_words.extend(main_words(pseudonym.name))
+    shown_words.extend(tokenize(pseudonym.replacement).map(token => token.key))
   }
 
-  Names { by_first_key }
+  Names { by_first_key, hidden_words, shown_words }
+}
+
+// Leaves out initials, punctuation and particles such as "de", which give nobody away.
+fn main_words(name: Str) -> List<Text> {
+  tokenize(name)
+    .filter(token => token.key.size > 1 and token.key.chars.any(c => unicode.is_letter(c)))
+    .filter(token => is_lower_case(name) or not is_lower_case(name[token.start..token.end]))
+    .map(token => token.key)
 }
 
 // In prose, "rose" is an ordinary word. As a speaker's label, it can only be Rose.
@@ -43,6 +58,17 @@ pub fn Names.replace_in(self, text: Str, context: Context = :prose) -> Text {
   }
 
   output + text[done..]
+}
+
+// Returns whether a text whose names were replaced still has a word that might be one: a part of a
+// name, a name in lower case, or a name with an ending, as in "the Tremblays". Only a person can
+// tell, so it's reported and not changed.
+pub fn Names.has_lookalike(self, replaced: Str) -> Bool {
+  tokenize(replaced).any(token => {
+    if @shown_words.has(token.key) { return false }
+    if is_lower_case(replaced[token.start..token.end]) { return @hidden_words.has(token.key) }
+    @hidden_words.any(word => token.key.starts_with(word))
+  })
 }
 
 // Returns the longest name that `rest` begins with. Of names that differ only in accents or

@@ -86,3 +86,13 @@ test "any name is found between any two texts" (name: Name, before: Text, after:
   expect names.replace_in("{before} {name} . {after}").contains("Zzyzx")
   expect Names.new([]).replace_in(before) == before
 }
+
+fn leaves_lookalike(text: Str) -> Bool {
+  names = Names.new([pseudonym("Marie J. de Tremblay", "Marie Roy"), pseudonym("Al", "Alf")])
+  names.has_lookalike(names.replace_in(text))
+}
+
+test "a word that might be a hidden name is noticed" {
+  expect leaves_lookalike(each("Mme Tremblay", "the Tremblays", "ask al"))
+  expect not leaves_lookalike(each("Marie J. de Tremblay", "Marie", "Al always", "Jour de paie."))
+}
