@@ -7,7 +7,12 @@
   credit can be put right later and a published name can't be taken back.
 - **Which spellings count as a name?** Hiding a name and leaving words unchanged pull against each
   other: "Rose" is a name, and "rose" usually isn't. For now, capitals and accents don't matter,
-  except that a single word in lower case is taken to be an ordinary word.
+  except that a single word in lower case is taken to be an ordinary word. So "Marié" is replaced
+  if "Marie" is listed, and "marie" is left, with a warning to staff.
+- **Should a warning about a name stop the packet?** It doesn't, and doesn't change the exit code,
+  because a name like Will would raise one in most excerpts.
+- **What about packets that were already handed out?** They can't be recalled. Only the file at
+  `--out` is replaced, and not even that if the request can't be read or the file can't be written.
 
 ## Rules that must always hold
 1. Nobody reads any part of a passage that overlaps a moment I restricted, however the recording
@@ -19,3 +24,21 @@
    is held back.
 5. My words never appear without the credits that I require.
 6. A mark doesn't tell the reader why something was withheld, who said it or how long it was.
+
+## Other rules
+- A passage that only touches a restriction, ending as it starts, doesn't overlap it.
+- If any passage or clip lies past the end of its version, or has no length, the whole transcript is
+  left out. So is the whole interview if one of its restrictions has no length.
+- An answer that a cache has kept (one with an `Age` above 0) is refused, and so is a redirect.
+- A call that fails in passing is tried up to three times, for 30 seconds each.
+- The register is asked once for each interview, after all the transcripts have arrived. Expiry is
+  judged after its last answer.
+- A speaker's consecutive passages form one turn, and a name is found across their line breaks.
+- A run of withheld passages gets one mark. An excerpt with nothing released is one mark with no
+  credit, whatever the reason. The packet shows no ids or times.
+- An interview's pseudonyms apply to its own words, speakers and credits, and to the packet's title,
+  but not to other interviews.
+- The longest listed name wins. Spaces, hyphens and the style of an apostrophe don't matter in it.
+  A pseudonym is printed as the register spells it.
+- A speaker's label is replaced even in lower case. "Don't" is never taken for the name Don.
+- The packet's own words, such as "Excerpt" and "[Withheld]", are in English.

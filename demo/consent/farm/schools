@@ -1,0 +1,1 @@
+{"interview": "farm", "audience": "schools", "status": "withdrawn"}
