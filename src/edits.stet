@@ -43,7 +43,6 @@ pub fn can_trace(edits: [Edit], passages: [Span]) -> Bool {
 
     if round.clips.any(clip => clip.end_ms > length) { return false }
     length = total_length(round.clips) else return false
-    prove edits[..at + 1][..at] == edits[..at]
   }
 
   passages.all(passage => passage.end_ms <= length)
@@ -62,12 +61,6 @@ fn total_length(clips: [Span]) -> Millis? {
     invariant every moment: Int {
       if moment >= total {
         source_moment(clips, moment) == source_moment(clips[at..], moment - total)
-      }
-    }
-
-    invariant every moment: Int {
-      if 0 <= moment < total {
-        source_moment(clips, moment) is some(source) and covers(clips, source)
       }
     }
 
@@ -90,7 +83,6 @@ pub fn has_restricted_moment(edits: [Edit], restrictions: [Span], passage: Span)
 
     earlier = step_back(round.clips, heard)
     proof stepping_back_keeps_restrictions(edits[..at + 1], restrictions, heard, earlier)
-    prove edits[..at + 1][..at] == edits[..at]
     heard = earlier
   }
 
@@ -105,11 +97,7 @@ fn step_back(clips: [Span], played: [Span]) -> List<Span> {
   }
 
   var heard = List<Span>()
-  for at, span in played {
-    invariant every source: Int {
-      covers(heard, source) == any done in played[..at] { is_heard(clips, done, source) }
-    }
-
+  for span in played {
     spec before = heard
     pieces = sources(clips, span)
     for next, piece in pieces {
@@ -130,17 +118,18 @@ fn sources(clips: [Span], played: Span) -> List<Span> {
 
   var found = List<Span>(), clip_start = 0
   for at, clip in clips {
-    invariant clip_start >= 0
     invariant every moment: Int {
       if moment >= clip_start {
         source_moment(clips, moment) == source_moment(clips[at..], moment - clip_start)
       }
     }
 
+    // All that's been found is heard during `played`.
     invariant every source: Int {
       if covers(found, source) { is_heard(clips, played, source) }
     }
 
+    // All that's heard before this clip has been found.
     invariant every moment: Int {
       if played.has(moment) and moment < clip_start {
         source_moment(clips, moment) is some(source) and covers(found, source)
@@ -199,18 +188,4 @@ proof fn stepping_back_keeps_restrictions(
 
   claim any_restricted(edits, restrictions, played)
     == any_restricted(edits[..edits.size - 1], restrictions, earlier)
-
-  clips = edits[edits.size - 1].clips
-  older = edits[..edits.size - 1]
-  prove every moment: Int {
-    is_restricted(edits, restrictions, moment)
-      == (source_moment(clips, moment) is some(source)
-        and is_restricted(older, restrictions, source))
-  }
-
-  prove every moment: Int {
-    if covers(played, moment) and source_moment(clips, moment) is some(source) {
-      covers(earlier, source)
-    }
-  }
 }

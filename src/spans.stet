@@ -40,12 +40,7 @@ pub fn union(spans: [Span], added: Span) -> List<Span> {
   }
 
   var apart = List<Span>(), joined = added
-  for at, span in spans {
-    invariant every moment: Int {
-      (covers(apart, moment) or joined.has(moment))
-        == (covers(spans[..at], moment) or added.has(moment))
-    }
-
+  for span in spans {
     if span.end_ms < joined.start_ms or joined.end_ms < span.start_ms {
       apart.push(span)
     } else {
