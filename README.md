@@ -14,7 +14,7 @@ let the folder `demo/` stand in for both servers:
     sleep 1
     export TRANSCRIPTS_URL=http://127.0.0.1:8700 TRANSCRIPTS_TOKEN=demo
     export CONSENT_URL=http://127.0.0.1:8700 CONSENT_TOKEN=demo
-    out/main demo/request.json --out tmp/packet.html
+    out/main demo/request.json --out packet.html
 
 It prints this, and exits with 1 because the second narrator has withdrawn:
 
@@ -59,13 +59,14 @@ holds its start but not its end.
 ## What's proved, and what's tested
 
 **Proved,** taking the servers' answers as true:
-- Screening withholds a passage exactly when one of its moments, followed back through any number of
-  edits, is restricted. It passes on every other requested passage unchanged and in order.
+- Unless it refuses the whole transcript, screening withholds a passage exactly when one of its
+  moments, followed back through any number of edits, is restricted. It passes on every other
+  requested passage unchanged and in order.
 - Every moment that screening releases has a known place in the original, outside all restrictions.
 - An answer counts as consent exactly when it's an unexpired grant, with terms, for the interview and
   audience asked about. Screening refuses another interview's consent.
-- The packet's file is claimed for this run before any excerpt is fetched.
+- No server is asked until the step that reserves the packet's file has succeeded.
 
 **Only tested:** fetching and reading the answers, and what happens when a server or the disk fails;
 that a sound edit history is accepted; replacing names; credits and marks; getting the screened
-passages onto the page; and that claiming the file clears an earlier packet and stops a slower run.
+passages onto the page; and that reserving the file clears an earlier packet and stops a slower run.

@@ -5,6 +5,7 @@
 import cli
 import io
 import json
+import web
 import ./assembly { Outcome, Request }
 import ./excerpt { Excerpt }
 import ./packet
@@ -24,6 +25,7 @@ type Failure = bad_input(LogLine) | not_written(LogLine)
 
 // No server is asked until an earlier packet is out of the way.
 claim before assembly.assemble(_, _) { packet_file.reserve returned _ }
+claim never uses web.Http.send except [assembly.assemble]
 
 fn run(options: Options) -> List<Outcome> {
   request = read_request(options)
