@@ -34,3 +34,45 @@ test "the page is the same whatever was withheld" (hidden: List<(Text, Text)>, c
 
   expect render("Mill", "schools", [excerpt_of(passages, terms)]).text() == plain.text()
 }
+
+// Returns the text of each paragraph of a class, as a browser reads it.
+fn read_back(page: Html, class: Str) -> List<Text> {
+  page.text().split_text("<p class='{class}'>").list()[1..].map(rest => {
+    rest.cut('<').0
+      .replace("&lt;", "<")
+      .replace("&gt;", ">")
+      .replace("&quot;", "\"")
+      .replace("&#39;", "'")
+      .replace("&#13;", "\r")
+      .replace("&amp;", "&")
+  })
+}
+
+test "words keep the space around them and inside them" {
+  passages = [
+    passage(0, 1, "\n  Well,\t "),
+    passage(1, 2, ""),
+    passage(2, 3, " I  left. \n", " Host "),
+  ]
+  page = render("Mill", "schools", [excerpt_of(passages, no_terms())])
+  expect read_back(page, "speaker") == ["Marie", " Host "]
+  expect read_back(page, "words") == ["\n  Well,\t \n", " I  left. \n"]
+}
+
+test "every credit is printed, in order, however many there are" {
+  credits = List.filled_by(each(1, 3, 300), number => "Fund {number / 2}")
+  excerpt = excerpt_of([passage(0, 1, "Yes.")], Terms { ..no_terms(), credits })
+  expect read_back(render("Mill", "schools", [excerpt, excerpt]), "credit") == credits + credits
+}
+
+test "any speaker, words and credits read back from the page" (
+  speaker: Text,
+  words: Text,
+  credits: List<Text>,
+) {
+  excerpt = excerpt_of([passage(0, 1, words, speaker)], Terms { ..no_terms(), credits })
+  page = render("Mill", "schools", [excerpt])
+  expect read_back(page, "speaker") == [speaker]
+  expect read_back(page, "words") == [words]
+  expect read_back(page, "credit") == credits
+}
