@@ -32,11 +32,19 @@ const mill_terms = `
 
 const open_terms = `{"restrictions": [], "pseudonyms": [], "credits": ["Farm Museum"]}`
 
-shared type Archive { mill_status: Text = "granted" }
+shared type Archive {
+  mill_status: Text = "granted",
+  busy_tries: Int = 0,  // how many times each document is refused before it's sent
+  tries: Map<Text, Int> = Map(),
+}
 
 Archive is Peers {
   fn respond(edit self, request: PeerRequest) -> FakeResponse {
     expect request.header("authorization") == "Bearer {request.peer}-token"
+    path = "/" + request.route.join("/")
+    @tries.increment(path)
+    if @tries[path] <= @busy_tries { return FakeResponse { status: 503 } }
+
     match request.route {
       ["GET", "transcripts", "mill-radio"] => FakeResponse { body: mill_radio }
       ["GET", "transcripts", "farm-full"] => FakeResponse { body: farm_full }
@@ -168,6 +176,52 @@ test "if consent can't be confirmed, an earlier download isn't used" {
     expect make_packet().exit_code == 0
     set_peer_behavior("register", trouble)
     expect make_packet().exit_code == 1
+    expect packet_lines() == packet_of("Marie at work", mark_alone, farm_lines)
+  })
+}
+
+test "a call to either server is tried three times, and no more" {
+  (busy_tries, expected) = each(
+    (2, packet_of("Anne at work", mill_lines, farm_lines)),
+    (3, packet_of("Marie at work", mark_alone, mark_alone)),
+  )
+  with_archive(() => {
+    Peers.busy_tries = busy_tries
+    _ = make_packet()
+    expect packet_lines() == expected
+    expect Peers.tries.all((_, count) => count == 3)
+  })
+}
+
+test "each try waits 30 seconds for its answer" {
+  (peer, path) =
+    each(("transcripts", "/transcripts/mill-radio"), ("register", "/consent/mill/schools"))
+  (delay, exit_code, tries) = each((29s, 0, 1), (31s, 1, 3))
+  with_archive(() => {
+    set_peer_behavior(peer, Behavior { path, delay })
+    since = checkpoint()
+    expect make_packet().exit_code == exit_code
+    expect since.outgoing_calls("GET {path}").size == tries
+  })
+}
+
+test "a redirect isn't followed, even to a grant" {
+  with_archive(() => {
+    headers: List<(Text, Text)> = [("location", "/consent/mill/researchers")]
+    moved = Behavior { path: "/consent/mill/schools", response: :status(each(302, 307)), headers }
+    set_peer_behavior("register", moved)
+    expect make_packet().exit_code == 1
+    expect not Peers.tries.has("/consent/mill/researchers")
+  })
+}
+
+test "consent that's withdrawn while another transcript is on its way doesn't count" {
+  with_archive(() => {
+    set_peer_behavior("transcripts", Behavior { path: "/transcripts/farm-full", delay: 20s })
+    process = start_command("request --out packet")
+    wait(10s)
+    Peers.mill_status = "withdrawn"
+    expect process.wait_for_exit(1m) == 1
     expect packet_lines() == packet_of("Marie at work", mark_alone, farm_lines)
   })
 }
