@@ -41,4 +41,6 @@
 - The longest listed name wins. Spaces, hyphens and the style of an apostrophe don't matter in it.
   A pseudonym is printed as the register spells it.
 - A speaker's label is replaced even in lower case. "Don't" is never taken for the name Don.
+- A leftover part of a name gets a warning even if it's in somebody else's pseudonym. It gets none if
+  that name's own pseudonym keeps it, as "Marie Roy" does for "Marie Tremblay".
 - The packet's own words, such as "Excerpt" and "[Withheld]", are in English.

@@ -28,26 +28,29 @@ pub fn Excerpt.of(transcript: Transcript, wanted: Span, consent: Consent) -> Exc
 
   // Names are replaced a turn at a time, since one may begin in a passage and end in the next.
   names = Names.new(consent.terms.pseudonyms)
-  var blocks = group(screened)
-  for edit block in blocks {
-    if edit block is :turn(turn) {
-      turn.speaker = names.replace_in(turn.speaker, :label)
-      turn.words = names.replace_in(turn.words)
-    }
-  }
-
-  credits = consent.terms.credits.map(credit => names.replace_in(credit))
-  has_lookalike = credits.any(credit => names.has_lookalike(credit))
-    or blocks.any(
-      block => block is :turn(turn) and names.has_lookalike("{turn.speaker} {turn.words}")
-    )
+  blocks = group(screened)
+  credits = consent.terms.credits
   Excerpt {
-    blocks,
-    credits,
-    has_lookalike,
+    blocks: blocks.map(block => block.with_pseudonyms(names)),
+    credits: credits.map(credit => names.replace_in(credit)),
+    has_lookalike: blocks.any(block => block.leaves_lookalike(names))
+      or credits.any(credit => names.leaves_lookalike(credit)),
     released_count: screened.size - withheld_count,
     withheld_count,
   }
+}
+
+fn Block.with_pseudonyms(self, names: Names) -> Block {
+  :turn(turn) = self else return :mark
+  :turn(Turn {
+    speaker: names.replace_in(turn.speaker, :label),
+    words: names.replace_in(turn.words),
+  })
+}
+
+fn Block.leaves_lookalike(self, names: Names) -> Bool {
+  :turn(turn) = self else return false
+  names.leaves_lookalike(turn.speaker, :label) or names.leaves_lookalike(turn.words)
 }
 
 // Joins a speaker's passages into a turn, with a line for each. A run of withheld passages gets

@@ -43,3 +43,24 @@ test "a speaker's label is a name even in lower case" {
   excerpt = excerpt_of([passage(0, 1, "The river rose.", speaker: "rose")], terms)
   expect excerpt.blocks == [turn("Anne", "The river rose.")]
 }
+
+test "a leftover name is noticed in any speaker, words or credit, but not in what's withheld" {
+  place = each(0..9)
+  texts =
+    List.filled_by(9, at => Text(if at == place { "Mrs. Tremblay" } else { "Hélène Tremblay" }))
+  terms = Terms {
+    ..no_terms(),
+    restrictions: [span(1, 2)],
+    pseudonyms: [pseudonym("Hélène Tremblay", "Claire Roy")],
+    credits: copy texts[6..],
+  }
+
+  passages = List.filled_by(3, at => passage(at, at + 1, texts[2 * at], texts[2 * at + 1]))
+  is_withheld = place is 2 | 3
+  expect excerpt_of(passages, terms).has_lookalike == not is_withheld
+}
+
+test "a label that's replaced in lower case needs no look" {
+  terms = Terms { ..no_terms(), pseudonyms: [pseudonym("Rose", "Anne")] }
+  expect not excerpt_of([passage(0, 1, "Yes.", speaker: "rose")], terms).has_lookalike
+}

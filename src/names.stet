@@ -10,24 +10,32 @@ pub type Name = Text where it.chars.any(c => unicode.is_letter(c)), "has to have
 
 pub type Names {
   by_first_key: Map<Text, List<Entry>>,  // pseudonyms, by the first token of their names
-  hidden_words: List<Text>,              // the keys of the names' main words
-  shown_words: Set<Text>,                // the keys of the replacements' words
+  hidden_words: List<HiddenWord>,
 }
 
 type Entry { pseudonym: Pseudonym, keys: List<Text> }
 
+// One of a name's main words, and the words of that name's own pseudonym.
+type HiddenWord { key: Text, shown_keys: List<Text> }
+
+// A name that's written in `tokens[from..to]` of a text.
+type Match { from: Size, to: Size, pseudonym: Pseudonym }
+
 pub fn Names.new(pseudonyms: [Pseudonym]) -> Names {
   var by_first_key = Map<Text, List<Entry>>()
-  var hidden_words = List<Text>()
-  var shown_words = Set<Text>()
   for pseudonym in pseudonyms {
-    keys = tokenize(pseudonym.name).map(token => token.key)
+    keys = keys_of(pseudonym.name)
     by_first_key.get_or_insert(keys[0], []).push(Entry { pseudonym, keys })
-    hidden_words.extend(main_words(pseudonym.name))
-    shown_words.extend(tokenize(pseudonym.replacement).map(token => token.key))
   }
 
-  Names { by_first_key, hidden_words, shown_words }
+  Names { by_first_key, hidden_words: pseudonyms.flat_map(pseudonym => pseudonym.hidden_words()) }
+}
+
+fn keys_of(text: Str) -> List<Text> { tokenize(text).map(token => token.key) }
+
+fn Pseudonym.hidden_words(self) -> List<HiddenWord> {
+  shown_keys = keys_of(@replacement)
+  main_words(@name).map(key => HiddenWord { key, shown_keys })
 }
 
 // Leaves out initials, punctuation and particles such as "de", which give nobody away.
@@ -44,31 +52,58 @@ pub type Context = prose | label
 // Returns `text` with each name replaced. What's put in isn't searched again, so two people can
 // even swap names.
 pub fn Names.replace_in(self, text: Str, context: Context = :prose) -> Text {
-  found = tokenize(text)
+  tokens = tokenize(text)
   var output = "", done = 0
-  for at, token in found {
-    entry = @best_match(text, found[at..], context) else continue
-    end = found[at + entry.keys.size - 1].end
-    if end <= done { continue }
-
+  for found in @matches(text, tokens, context) {
     // Two names may share a word, as "Anne Marie" and "Marie Roy" do in "Anne Marie Roy".
-    output.add(if token.start < done { " " } else { text[done..token.start] })
-    output.add(entry.pseudonym.replacement)
-    done = end
+    start = tokens[found.from].start
+    output.add(if start < done { " " } else { text[done..start] })
+    output.add(found.pseudonym.replacement)
+    done = tokens[found.to - 1].end
   }
 
   output + text[done..]
 }
 
-// Returns whether a text whose names were replaced still has a word that might be one: a part of a
-// name, a name in lower case, or a name with an ending, as in "the Tremblays". Only a person can
-// tell, so it's reported and not changed.
-pub fn Names.has_lookalike(self, replaced: Str) -> Bool {
-  tokenize(replaced).any(token => {
-    if @shown_words.has(token.key) { return false }
-    if is_lower_case(replaced[token.start..token.end]) { return @hidden_words.has(token.key) }
-    @hidden_words.any(word => token.key.starts_with(word))
-  })
+// Returns whether replacing the names in `text` leaves a word that might be one: a part of a name,
+// a name in lower case, or a name with an ending, as in "the Tremblays". Only a person can tell, so
+// it's reported and not changed. This takes the text as it was, since afterward a real "Marie"
+// can't be told from one in somebody else's pseudonym.
+pub fn Names.leaves_lookalike(self, text: Str, context: Context = :prose) -> Bool {
+  tokens = tokenize(text)
+  var is_replaced = List.filled(tokens.size, false)
+  for found in @matches(text, tokens, context) {
+    for at in found.from..found.to { is_replaced[at] = true }
+  }
+
+  for at, token in tokens {
+    if not is_replaced[at] and @hidden_words.any(word => word.resembles(text, token)) {
+      return true
+    }
+  }
+
+  false
+}
+
+// A word that a name's own pseudonym keeps is no secret.
+fn HiddenWord.resembles(self, text: Str, token: Token) -> Bool {
+  token.key.starts_with(@key)
+    and (token.key == @key or not is_lower_case(text[token.start..token.end]))
+    and not @shown_keys.has(token.key)
+}
+
+// Returns the names to replace, in order. One that lies within an earlier one is left out.
+fn Names.matches(self, text: Str, tokens: [Token], context: Context) -> List<Match> {
+  var found = List<Match>(), done = 0
+  for from in 0..tokens.size {
+    entry = @best_match(text, tokens[from..], context) else continue
+    to = from + entry.keys.size
+    if to <= done { continue }
+    found.push(Match { from, to, pseudonym: entry.pseudonym })
+    done = to
+  }
+
+  found
 }
 
 // Returns the longest name that `rest` begins with. Of names that differ only in accents or

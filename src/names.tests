@@ -89,10 +89,22 @@ test "any name is found between any two texts" (name: Name, before: Text, after:
 
 fn leaves_lookalike(text: Str) -> Bool {
   names = Names.new([pseudonym("Marie J. de Tremblay", "Marie Roy"), pseudonym("Al", "Alf")])
-  names.has_lookalike(names.replace_in(text))
+  names.leaves_lookalike(text)
 }
 
 test "a word that might be a hidden name is noticed" {
   expect leaves_lookalike(each("Mme Tremblay", "the Tremblays", "ask al"))
   expect not leaves_lookalike(each("Marie J. de Tremblay", "Marie", "Al always", "Jour de paie."))
+}
+
+test "a real name is noticed even if it's also in somebody else's pseudonym" {
+  names =
+    Names.new([pseudonym("Marie Tremblay", "Claire Gagnon"), pseudonym("Anne Roy", "Marie Dubois")])
+  expect names.leaves_lookalike(each("Later Marie left.", "Anne Roy met Marie.", "Marie Anne Roy"))
+  expect not names.leaves_lookalike("Anne Roy met Marie Tremblay.")
+}
+
+test "a first name that one person keeps is still noticed if another hides it" {
+  names = Names.new([pseudonym("Marie Roy", "Marie Dubois"), pseudonym("Marie Côté", "Claire")])
+  expect names.leaves_lookalike("Later Marie left.")
 }
