@@ -37,7 +37,7 @@ so a run that fails doesn't leave old words there. Nothing else is kept between 
 
 Only the names that the register lists are replaced, so list each form: "Hélène Tremblay", "Hélène"
 and "Tremblay". If a word that's left resembles part of one, standard error says that the excerpt
-"needs a look". Read it before you hand the packet out.
+or the title "needs a look". Read it before you hand the packet out.
 
 ## The servers
 

@@ -22,8 +22,11 @@ pub data Wanted { transcript: Filled, time: Span? }
 pub type Filled = Text where not it.is_blank(), "can't be blank"
 
 // There's an outcome for each of the request's excerpts, in its order.
-pub data Assembled { title: Text, outcomes: List<Outcome> }
+pub data Assembled { title: Heading, outcomes: List<Outcome> }
 pub type Outcome = included(Excerpt) | left_out(LogLine)
+
+// Text from the request, under the pseudonyms of every interview whose consent was confirmed.
+pub data Heading { text: Text, has_lookalike: Bool }
 
 type Fetched<T> = arrived(T) | failed(LogLine)
 data LeftOut { reason: LogLine }
@@ -57,7 +60,11 @@ pub fn assemble(servers: Servers, request: Request) -> Assembled {
   }
 
   names = Names.new(pseudonyms.values().flat_map(each_list => each_list))
-  Assembled { title: names.replace_in(request.title), outcomes }
+  Assembled { title: heading(request.title, names), outcomes }
+}
+
+fn heading(text: Str, names: Names) -> Heading {
+  Heading { text: names.replace_in(text), has_lookalike: names.leaves_lookalike(text) }
 }
 
 fn fetch_each<T: Owned>(

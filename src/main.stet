@@ -6,7 +6,7 @@ import cli
 import io
 import json
 import web
-import ./assembly { Outcome, Request }
+import ./assembly { Assembled, Request }
 import ./excerpt { Excerpt }
 import ./packet
 import ./packet_file
@@ -27,7 +27,7 @@ type Failure = bad_input(LogLine) | not_written(LogLine)
 claim before assembly.assemble(_, _) { packet_file.reserve returned _ }
 claim never uses web.Http.send except [assembly.assemble]
 
-fn run(options: Options) -> List<Outcome> {
+fn run(options: Options) -> Assembled {
   request = read_request(options)
   place = packet_file.reserve(options.out.path()) catch e {
     fail Failure.not_written("can't write the packet, so any earlier one is still there: {e}")
@@ -40,11 +40,11 @@ fn run(options: Options) -> List<Outcome> {
     :left_out(_) => Excerpt.left_out()
   })
 
-  place.fill(packet.render(assembled.title, request.audience, excerpts)) catch e {
+  place.fill(packet.render(assembled.title.text, request.audience, excerpts)) catch e {
     fail Failure.not_written("can't write the packet: {e}")
   }
 
-  assembled.outcomes
+  assembled
 }
 
 fn read_request(options: Options) -> Request {
@@ -65,33 +65,34 @@ fn read_request(options: Options) -> Request {
 }
 
 // This is for the project's staff, so unlike the packet, it gives reasons.
-fn report(outcomes: [Outcome]) {
-  for at, outcome in outcomes {
+fn report(assembled: Assembled) {
+  if assembled.title.has_lookalike { ask_for_a_look("the title") }
+  for at, outcome in assembled.outcomes {
     match outcome {
       :included(excerpt) => {
         Console.line(
           "excerpt {at + 1}: {excerpt.released_count} released, {excerpt.withheld_count} withheld"
         )
-        if excerpt.has_lookalike {
-          Log.line(
-            "excerpt {at + 1} needs a look: a word in it resembles a name that's to be hidden"
-          )
-        }
+        if excerpt.has_lookalike { ask_for_a_look("excerpt {at + 1}") }
       }
       :left_out(reason) => Log.line("excerpt {at + 1} is left out: {reason}")
     }
   }
 }
 
+fn ask_for_a_look(place: LogLine) {
+  Log.line("{place} needs a look: a word in it resembles a name that's to be hidden")
+}
+
 fn main() -> u8 {
   options = cli.read<Options>("excerpts") catch e { return cli.report(e) }
-  outcomes = run(options) catch failure {
+  assembled = run(options) catch failure {
     return match failure {
       :bad_input(message) => io.report(2, "excerpts: {message}")
       :not_written(message) => io.report(3, "excerpts: {message}")
     }
   }
 
-  report(outcomes)
-  if outcomes.any(outcome => outcome is :left_out(_)) { 1 } else { 0 }
+  report(assembled)
+  if assembled.outcomes.any(outcome => outcome is :left_out(_)) { 1 } else { 0 }
 }

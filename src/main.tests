@@ -348,6 +348,40 @@ test "staff are told if part of a hidden name is left in an excerpt" {
     run = make_packet()
     expect run.exit_code == 0
     expect run.stderr
-      == "excerpt 1 needs a look: a word in it resembles a name that's to be hidden\n"
+      == "the title needs a look: a word in it resembles a name that's to be hidden\n"
+        + "excerpt 1 needs a look: a word in it resembles a name that's to be hidden\n"
+  })
+}
+
+// Has the farm's terms list a name, as the mill's do.
+fn hide_helene() {
+  listed = `"pseudonyms": [{"name": "Hélène Tremblay", "replacement": "Claire Roy"}]`
+  body = answer("farm", "schools", "granted", open_terms.replace(`"pseudonyms": []`, listed)).body
+  set_peer_behavior("register", Behavior { path: "/consent/farm", body })
+}
+
+test "the title gets the pseudonyms of every confirmed interview, even one with no excerpt" {
+  late = `"farm-full", "time": {"start_ms": 9000, "end_ms": 9001}`
+  (farm, lines) = each((`"farm-full"`, farm_lines), (late, mark_alone))
+  with_archive(() => {
+    hide_helene()
+    write_file(
+      "request",
+      both.replace("at work", "and Hélène Tremblay").replace(`"farm-full"`, farm),
+    )
+    expect not make_packet().stderr.contains("needs a look")
+    expect packet_lines() == packet_of("Anne and Claire Roy", mill_lines, lines)
+  })
+}
+
+test "staff are told if part of a hidden name is left in the title" {
+  with_archive(() => {
+    hide_helene()
+    write_file("request", both.replace("Marie at work", "Mrs. Tremblay remembers"))
+    run = make_packet()
+    expect run.exit_code == 0
+    expect run.stderr
+      == "the title needs a look: a word in it resembles a name that's to be hidden\n"
+    expect packet_lines() == packet_of("Mrs. Tremblay remembers", mill_lines, farm_lines)
   })
 }
