@@ -36,8 +36,9 @@
 - A speaker's consecutive passages form one turn, and a name is found across their line breaks.
 - A run of withheld passages gets one mark. An excerpt with nothing released is one mark with no
   credit, whatever the reason. The packet shows no ids or times.
-- An interview's pseudonyms apply to its own words, speakers and credits, and to the packet's title,
-  but not to other interviews.
+- An interview's pseudonyms apply to its own words, speakers and credits, and to the packet's title
+  and audience, but not to other interviews. If two interviews list the same name, the title and
+  the audience get the pseudonym of the one that's asked for first.
 - The longest listed name wins. Spaces, hyphens and the style of an apostrophe don't matter in it.
   A pseudonym is printed as the register spells it.
 - A speaker's label is replaced even in lower case. "Don't" is never taken for the name Don.

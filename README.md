@@ -23,7 +23,8 @@ It prints this, and exits with 1 because the second narrator has withdrawn:
 
 A [request](demo/request.json) has a `title`, an `audience` and a list of `excerpts`. Each names a
 `transcript`, and may have a `time`, which picks the passages that overlap it in that transcript.
-Keep narrators' names out of the title: without an interview's terms, its names can't be replaced.
+Keep narrators' names out of the title and the audience: without an interview's terms, its names
+can't be replaced or warned of.
 
 | Exit code | Meaning |
 |-|-|
@@ -36,8 +37,8 @@ Once the request has been read, any earlier packet at `--out` is replaced by a "
 so a run that fails doesn't leave old words there. Nothing else is kept between runs.
 
 Only the names that the register lists are replaced, so list each form: "Hélène Tremblay", "Hélène"
-and "Tremblay". If a word that's left resembles part of one, standard error says that the excerpt
-or the title "needs a look". Read it before you hand the packet out.
+and "Tremblay". If a word that's left resembles part of one, standard error says that the excerpt,
+the title or the audience "needs a look". Read it before you hand the packet out.
 
 ## The servers
 

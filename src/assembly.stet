@@ -22,7 +22,7 @@ pub data Wanted { transcript: Filled, time: Span? }
 pub type Filled = Text where not it.is_blank(), "can't be blank"
 
 // There's an outcome for each of the request's excerpts, in its order.
-pub data Assembled { title: Heading, outcomes: List<Outcome> }
+pub data Assembled { title: Heading, audience: Heading, outcomes: List<Outcome> }
 pub type Outcome = included(Excerpt) | left_out(LogLine)
 
 // Text from the request, under the pseudonyms of every interview whose consent was confirmed.
@@ -60,7 +60,11 @@ pub fn assemble(servers: Servers, request: Request) -> Assembled {
   }
 
   names = Names.new(pseudonyms.values().flat_map(each_list => each_list))
-  Assembled { title: heading(request.title, names), outcomes }
+  Assembled {
+    title: heading(request.title, names),
+    audience: heading(request.audience, names),
+    outcomes,
+  }
 }
 
 fn heading(text: Str, names: Names) -> Heading {

@@ -40,7 +40,7 @@ fn run(options: Options) -> Assembled {
     :left_out(_) => Excerpt.left_out()
   })
 
-  place.fill(packet.render(assembled.title.text, request.audience, excerpts)) catch e {
+  place.fill(packet.render(assembled.title.text, assembled.audience.text, excerpts)) catch e {
     fail Failure.not_written("can't write the packet: {e}")
   }
 
@@ -67,6 +67,7 @@ fn read_request(options: Options) -> Request {
 // This is for the project's staff, so unlike the packet, it gives reasons.
 fn report(assembled: Assembled) {
   if assembled.title.has_lookalike { ask_for_a_look("the title") }
+  if assembled.audience.has_lookalike { ask_for_a_look("the audience") }
   for at, outcome in assembled.outcomes {
     match outcome {
       :included(excerpt) => {

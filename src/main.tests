@@ -354,9 +354,9 @@ test "staff are told if part of a hidden name is left in an excerpt" {
 }
 
 // Has the farm's terms list a name, as the mill's do.
-fn hide_helene() {
+fn hide_helene(audience: Str = "schools") {
   listed = `"pseudonyms": [{"name": "Hélène Tremblay", "replacement": "Claire Roy"}]`
-  body = answer("farm", "schools", "granted", open_terms.replace(`"pseudonyms": []`, listed)).body
+  body = answer("farm", audience, "granted", open_terms.replace(`"pseudonyms": []`, listed)).body
   set_peer_behavior("register", Behavior { path: "/consent/farm", body })
 }
 
@@ -383,5 +383,19 @@ test "staff are told if part of a hidden name is left in the title" {
     expect run.stderr
       == "the title needs a look: a word in it resembles a name that's to be hidden\n"
     expect packet_lines() == packet_of("Mrs. Tremblay remembers", mill_lines, farm_lines)
+  })
+}
+
+test "a name in the audience is replaced or reported, as one in the title is" {
+  warning = "the audience needs a look: a word in it resembles a name that's to be hidden\n"
+  (audience, shown, is_reported) = each(
+    ("Hélène Tremblay and family", "Claire Roy and family", false),
+    ("Tremblay family", "Tremblay family", true),
+  )
+  with_archive(() => {
+    hide_helene(audience)
+    write_file("request", both.replace("schools", audience).replace("mill-radio", "farm-full"))
+    expect make_packet().stderr == if is_reported { warning } else { "" }
+    expect packet_lines()[1] == "Prepared for: {shown}"
   })
 }
