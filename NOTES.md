@@ -42,6 +42,9 @@
 - The longest listed name wins. Spaces, hyphens and the style of an apostrophe don't matter in it.
   A pseudonym is printed as the register spells it.
 - A speaker's label is replaced even in lower case. "Don't" is never taken for the name Don.
+- A word resembles part of a name if it's that part. With a capital, it may also have an ending
+  ("Tremblays") or be split in two ("Le Blanc"). An initial, or a particle of up to three small
+  letters such as "de", counts only when it's joined to what follows ("ONeil", "DeGrasse").
 - A leftover part of a name gets a warning even if it's in somebody else's pseudonym. It gets none if
   that name's own pseudonym keeps it, as "Marie Roy" does for "Marie Tremblay".
 - The packet's own words, such as "Excerpt" and "[Withheld]", are in English.

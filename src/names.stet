@@ -38,12 +38,29 @@ fn Pseudonym.hidden_words(self) -> List<HiddenWord> {
   main_words(@name).map(key => HiddenWord { key, shown_keys })
 }
 
-// Leaves out initials, punctuation and particles such as "de", which give nobody away.
+// An initial or a particle such as "de" gives nobody away, so it only counts when it's joined to
+// what follows it, as in "ONeil" and "DeGrasse".
 fn main_words(name: Str) -> List<Text> {
-  tokenize(name)
-    .filter(token => token.key.size > 1 and token.key.chars.any(c => unicode.is_letter(c)))
-    .filter(token => is_lower_case(name) or not is_lower_case(name[token.start..token.end]))
-    .map(token => token.key)
+  var words = List<Text>(), particles = List<Text>()
+  for token in tokenize(name) {
+    if not token.key.chars.any(c => unicode.is_letter(c)) { continue }
+    if is_particle(name, token) {
+      particles.push(token.key)
+    } else {
+      for first in 0..=particles.size { words.push(particles[first..].join("") + token.key) }
+      particles.clear()
+    }
+  }
+
+  words
+}
+
+// A longer word in lower case may well be a name, as it is in Cree spelling, which has no capitals.
+fn is_particle(name: Str, token: Token) -> Bool {
+  token.key.size == 1
+    or (token.key.size <= 3
+      and is_lower_case(name[token.start..token.end])
+      and not is_lower_case(name))
 }
 
 // In prose, "rose" is an ordinary word. As a speaker's label, it can only be Rose.
@@ -76,8 +93,8 @@ pub fn Names.leaves_lookalike(self, text: Str, context: Context = :prose) -> Boo
     for at in found.from..found.to { is_replaced[at] = true }
   }
 
-  for at, token in tokens {
-    if not is_replaced[at] and @hidden_words.any(word => word.resembles(text, token)) {
+  for at in 0..tokens.size {
+    if not is_replaced[at] and @hidden_words.any(word => word.resembles(text, tokens[at..])) {
       return true
     }
   }
@@ -85,11 +102,14 @@ pub fn Names.leaves_lookalike(self, text: Str, context: Context = :prose) -> Boo
   false
 }
 
-// A word that a name's own pseudonym keeps is no secret.
-fn HiddenWord.resembles(self, text: Str, token: Token) -> Bool {
-  token.key.starts_with(@key)
-    and (token.key == @key or not is_lower_case(text[token.start..token.end]))
-    and not @shown_keys.has(token.key)
+// Returns whether `rest` begins with this word, perhaps with an ending, or split in two as
+// "LeBlanc" is in "Le Blanc". A word that the name's own pseudonym keeps is no secret.
+fn HiddenWord.resembles(self, text: Str, rest: [Token]) -> Bool {
+  token = rest[0]
+  is_split = rest.size > 1 and @key.strip_prefix(token.key) == rest[1].key
+  if not (is_split or token.key.starts_with(@key)) { return false }
+  if @shown_keys.has(if is_split { @key } else { token.key }) { return false }
+  token.key == @key or not is_lower_case(text[token.start..token.end])
 }
 
 // Returns the names to replace, in order. One that lies within an earlier one is left out.

@@ -108,3 +108,20 @@ test "a first name that one person keeps is still noticed if another hides it" {
   names = Names.new([pseudonym("Marie Roy", "Marie Dubois"), pseudonym("Marie Côté", "Claire")])
   expect names.leaves_lookalike("Later Marie left.")
 }
+
+test "part of a name is noticed if it's listed in lower case, or typed joined or split" {
+  (name, text) = each(
+    ("Marie kîsikâw", "Mrs. kîsikâw came."),
+    ("Hélène tremblay", "Mrs. Tremblay came."),
+    ("Sean O'Neil", "Mr. ONeil came."),
+    ("Anna van der Berg", "The Vanderbergs came."),
+    ("Marie LeBlanc", "Mme Le Blanc came."),
+    ("Marie Tremblay", "Mme Trem-\nblay came."),
+  )
+  expect Names.new([pseudonym(name, "Claire")]).leaves_lookalike(text)
+}
+
+test "particles, and ordinary words that only spell a name together, aren't noticed" {
+  names = Names.new([pseudonym("Anna van der Berg", "Claire"), pseudonym("Marie LeBlanc", "Jo")])
+  expect not names.leaves_lookalike(each("The van left.", "Le vin, le blanc."))
+}
