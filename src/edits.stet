@@ -27,16 +27,33 @@ pub spec fn is_restricted(edits: [Edit], restrictions: [Span], moment: Int) -> B
   original_moment(edits, moment) is some(original) and covers(restrictions, original)
 }
 
+spec fn playing_time(clips: [Span]) -> Int { clips.sum(clip => clip.end_ms - clip.start_ms) }
+
+// Where the recording ends after `edits`. The original may be of any length.
+spec fn end_after(edits: [Edit]) -> Int {
+  if edits.last() is some(newest) { playing_time(newest.clips) } else { spans.max_millis }
+}
+
+// Each clip and each passage lies within its own version, and no version is too long to be timed.
+pub spec fn is_sound(edits: [Edit], passages: [Span]) -> Bool {
+  (every passage in passages { passage.end_ms <= end_after(edits) }) and every at, round in edits {
+    playing_time(round.clips) <= spans.max_millis
+      and every clip in round.clips { clip.end_ms <= end_after(edits[..at]) }
+  }
+}
+
 // Returns whether all of `passages` can be followed back to the original. They can't if a passage
 // or a clip runs past the end of the version that it's taken from, which shows that the history
 // isn't the one behind this transcript.
 pub fn can_trace(edits: [Edit], passages: [Span]) -> Bool {
+  claim result == is_sound(edits, passages)
   claim every moment: Int {
     if result and covers(passages, moment) { original_moment(edits, moment) is not none }
   }
 
   var length = spans.max_millis  // The original may be of any length.
   for at, round in edits {
+    invariant length == end_after(edits[..at])
     invariant every moment: Int {
       if 0 <= moment < length { original_moment(edits[..at], moment) is not none }
     }
@@ -50,6 +67,12 @@ pub fn can_trace(edits: [Edit], passages: [Span]) -> Bool {
 
 // Returns how long the clips play for, or none if that's longer than any time can say.
 fn total_length(clips: [Span]) -> Millis? {
+  claim if result is some(length) {
+    length == playing_time(clips)
+  } else {
+    playing_time(clips) > spans.max_millis
+  }
+
   claim every moment: Int {
     if result is some(length) and 0 <= moment < length {
       source_moment(clips, moment) is some(source) and covers(clips, source)

@@ -248,6 +248,18 @@ test "a transcript that's missing, or has nothing in the time asked for, is repo
   })
 }
 
+test "a transcript whose edits don't fit its passages is left out, and staff are told why" {
+  with_archive(() => {
+    body = mill_radio.replace("60000", "59999")
+    set_peer_behavior("transcripts", Behavior { path: "/transcripts/mill-radio", body })
+    run = make_packet()
+    expect run.exit_code == 1
+    expect run.stderr
+      == "excerpt 1 is left out: can't use the transcript: its passages and edits don't fit together\n"
+    expect packet_lines() == packet_of("Anne at work", mark_alone, farm_lines)
+  })
+}
+
 test "a mistaken request is refused before anything is fetched or written" {
   request = each(
     both.replace(`"schools"`, `" "`),

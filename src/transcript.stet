@@ -1,7 +1,7 @@
 // A transcript, and which of its passages a narrator's consent lets out.
 import json { Json }
 import ./consent { Consent }
-import ./edits { Edit, can_trace, has_restricted_moment, is_restricted, original_moment }
+import ./edits { Edit, can_trace, has_restricted_moment, is_restricted, is_sound, original_moment }
 import ./spans { Span, covers }
 
 // `time` is in the recording as it is after all of its edits.
@@ -30,7 +30,7 @@ pub table Mismatch | reason: LogLine {
 // Returns an entry for each passage that overlaps `wanted`, in the transcript's order.
 pub fn Transcript.screen(self, wanted: Span, consent: Consent) -> List<Screened> {
   // Each passage is released as it is, unless one of its moments is restricted.
-  claim succeeds == (consent.interview == @interview and can_trace(@edits, @times()))
+  claim succeeds == (consent.interview == @interview and is_sound(@edits, @times()))
   claim if succeeds {
     chosen = @passages.filter(passage => passage.time.overlaps(wanted))
     result.size == chosen.size and every at, passage in chosen {
