@@ -11,9 +11,17 @@ pub type Name = Text where it.chars.any(c => unicode.is_letter(c)), "has to have
 pub type Names {
   by_first_key: Map<Text, List<Entry>>,  // pseudonyms, by the first token of their names
   hidden_words: List<HiddenWord>,
+  entries: ProofOnly<List<Entry>>,
 }
+  // The index holds all of the entries, and nothing else.
+  claim every entry in @entries {
+    @by_first_key.get(entry.keys[0]) is some(found) and found.has(entry)
+  }
+  claim every _, found in @by_first_key {
+    every entry in found { @entries.has(entry) }
+  }
 
-type Entry { pseudonym: Pseudonym, keys: List<Text> }
+type Entry { pseudonym: Pseudonym, keys: List<Text> } where keys.size > 0
 
 // One of a name's main words, and the words of that name's own pseudonym.
 type HiddenWord { key: Text, shown_keys: List<Text> }
@@ -22,13 +30,16 @@ type HiddenWord { key: Text, shown_keys: List<Text> }
 type Match { from: Size, to: Size, pseudonym: Pseudonym }
 
 pub fn Names.new(pseudonyms: [Pseudonym]) -> Names {
-  var by_first_key = Map<Text, List<Entry>>()
-  for pseudonym in pseudonyms {
-    keys = keys_of(pseudonym.name)
-    by_first_key.get_or_insert(keys[0], []).push(Entry { pseudonym, keys })
+  claim result.entries.size == pseudonyms.size
+  claim every at, entry in result.entries {
+    entry.pseudonym == pseudonyms[at] and entry.keys == keys_of(pseudonyms[at].name)
   }
 
-  Names { by_first_key, hidden_words: pseudonyms.flat_map(pseudonym => pseudonym.hidden_words()) }
+  var by_first_key = Map<Text, List<Entry>>()
+  entries = pseudonyms.map(pseudonym => Entry { pseudonym, keys: keys_of(pseudonym.name) })
+  for entry in entries { by_first_key.get_or_insert(entry.keys[0], []).push(entry) }
+  hidden_words = pseudonyms.flat_map(pseudonym => pseudonym.hidden_words())
+  Names { by_first_key, hidden_words, entries: proof_only(entries) }
 }
 
 fn keys_of(text: Str) -> List<Text> { tokenize(text).map(token => token.key) }
@@ -69,9 +80,21 @@ pub type Context = prose | label
 // Returns `text` with each name replaced. What's put in isn't searched again, so two people can
 // even swap names.
 pub fn Names.replace_in(self, text: Str, context: Context = :prose) -> Text {
+  // The text is kept byte for byte, except that each match gives way to its pseudonym.
+  claim result == spliced(text, tokenize(text), @matches(text, tokenize(text), context))
+
+  // A text that holds no listed name isn't changed at all.
+  claim result == text or any at in 0..tokenize(text).size {
+    any entry in @entries { entry.is_written(text, tokenize(text)[at..], context) }
+  }
+
   tokens = tokenize(text)
   var output = "", done = 0
-  for found in @matches(text, tokens, context) {
+  matches = @matches(text, tokens, context)
+  for at, found in matches {
+    invariant output == spliced_so_far(text, tokens, matches[..at])
+      and done == end_of(tokens, matches[..at])
+
     // Two names may share a word, as "Anne Marie" and "Marie Roy" do in "Anne Marie Roy".
     start = tokens[found.from].start
     output.add(if start < done { " " } else { text[done..start] })
@@ -114,8 +137,47 @@ fn HiddenWord.resembles(self, text: Str, rest: [Token]) -> Bool {
 
 // Returns the names to replace, in order. One that lies within an earlier one is left out.
 fn Names.matches(self, text: Str, tokens: [Token], context: Context) -> List<Match> {
+  claim every found in result { found.from < found.to <= tokens.size }
+
+  // Only a listed name is replaced, and by its own pseudonym.
+  claim every found in result {
+    any entry in @entries {
+      entry.is_written(text, tokens[found.from..], context)
+        and found.to == found.from + entry.keys.size
+        and found.pseudonym == entry.pseudonym
+    }
+  }
+
+  // Wherever a listed name is written, all of it is replaced.
+  claim every at in 0..tokens.size {
+    every entry in @entries {
+      if entry.is_written(text, tokens[at..], context) {
+        any found in result { found.from <= at and at + entry.keys.size <= found.to }
+      }
+    }
+  }
+
+  // Of the names that begin at the same word, the longest wins.
+  claim every found in result {
+    every entry in @entries {
+      if entry.is_written(text, tokens[found.from..], context) {
+        found.from + entry.keys.size <= found.to
+      }
+    }
+  }
+
+  claim every at in 1..result.size {
+    result[at - 1].from < result[at].from and result[at - 1].to < result[at].to
+  }
+
   var found = List<Match>(), done = 0
   for from in 0..tokens.size {
+    invariant if found.last() is some(last) {
+      last.from < from and last.to == done
+    } else {
+      done == 0
+    }
+
     entry = @best_match(text, tokens[from..], context) else continue
     to = from + entry.keys.size
     if to <= done { continue }
@@ -129,6 +191,13 @@ fn Names.matches(self, text: Str, tokens: [Token], context: Context) -> List<Mat
 // Returns the longest name that `rest` begins with. Of names that differ only in accents or
 // capitals, such as Côté and Cote, it prefers the one that's spelled as the text is.
 fn Names.best_match(self, text: Str, rest: [Token], context: Context) -> Entry? {
+  claim if result is some(best) { @entries.has(best) and best.is_written(text, rest, context) }
+  claim every entry in @entries {
+    if entry.is_written(text, rest, context) {
+      result is some(best) and best.keys.size >= entry.keys.size
+    }
+  }
+
   entries = try @by_first_key.get(rest[0].key)
   entries.filter(entry => entry.begins(text, rest, context)).min_by(entry => {
     written = text[rest[0].start..rest[entry.keys.size - 1].end]
@@ -137,6 +206,8 @@ fn Names.best_match(self, text: Str, rest: [Token], context: Context) -> Entry? 
 }
 
 fn Entry.begins(self, text: Str, rest: [Token], context: Context) -> Bool {
+  claim result == @is_written(text, rest, context)
+
   if rest.size < @keys.size { return false }
   for at, key in @keys {
     if rest[at].key != key { return false }
@@ -157,4 +228,47 @@ fn ends_in_not(rest: [Token]) -> Bool {
 
 fn is_lower_case(word: Str) -> Bool {
   word.chars.any(c => unicode.is_lower(c)) and not word.chars.any(c => unicode.is_upper(c))
+}
+
+// ## Terms for the claims
+
+// `rest` begins with this name's words, and they're neither an ordinary word nor part of "Don't".
+spec fn Entry.is_written(self, text: Str, rest: [Token], context: Context) -> Bool {
+  rest.size >= @keys.size
+    and (every at, key in @keys { rest[at].key == key })
+    and (context is :label
+      or @keys.size > 1
+      or is_lower_case(@pseudonym.name)
+      or not is_lower_case(text.slice(rest[0].start, rest[0].end) else ""))
+    and not ends_in_not(rest[@keys.size - 1..])
+}
+
+spec fn spliced(text: [u8], tokens: [Token], matches: [Match]) -> [u8] {
+  require lie_within(text, tokens, matches)
+
+  spliced_so_far(text, tokens, matches) + text[end_of(tokens, matches)..]
+}
+
+// Each pseudonym follows the text since the name before, or a space if the two names overlap.
+spec fn spliced_so_far(text: [u8], tokens: [Token], matches: [Match]) -> [u8] {
+  require lie_within(text, tokens, matches)
+
+  last = matches.last() else return []
+  earlier = matches[..matches.size - 1]
+  (done, start) = (end_of(tokens, earlier), tokens[last.from].start)
+  between = if start < done { " ".bytes } else { text[done..start] }
+  spliced_so_far(text, tokens, earlier) + between + last.pseudonym.replacement.bytes
+}
+
+spec fn end_of(tokens: [Token], matches: [Match]) -> Int {
+  if matches.last() is some(last) and tokens.get(last.to - 1) is some(token) {
+    token.end
+  } else {
+    0
+  }
+}
+
+spec fn lie_within(text: [u8], tokens: [Token], matches: [Match]) -> Bool {
+  (every token in tokens { token.start < token.end <= text.size })
+    and every found in matches { found.from < found.to <= tokens.size }
 }

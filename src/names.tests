@@ -54,6 +54,15 @@ test "two names that share a word are both hidden" {
   expect names.replace_in("Anne Marie Roy came") == "Jo Mme X came"
 }
 
+test "a name that lies within a longer one isn't replaced again" {
+  names = Names.new([pseudonym(each("Marie", "Roy"), "Jo"), pseudonym("Anne Marie Roy", "Mme X")])
+  expect names.replace_in("Anne Marie Roy came") == "Mme X came"
+}
+
+test "only an n't makes a name part of another word" {
+  expect replaced("Don's, Don' t, Don 'tis, Marie't") == "Bill's, Bill' t, Bill 'tis, Anne't"
+}
+
 test "a name or a replacement with no letter can't be read" {
   text = each(`{"name": " - ", "replacement": "A"}`, `{"name": "A", "replacement": ""}`)
   expect json.try_decode<Pseudonym>(text) is none

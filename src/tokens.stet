@@ -13,6 +13,9 @@ type Kind =
   | single     // a token by itself
 
 pub fn tokenize(text: Str) -> List<Token> {
+  claim every token in result { token.start < token.end <= text.size }
+  claim every at in 1..result.size { result[at - 1].end <= result[at].start }
+
   var tokens = List<Token>(), previous = Kind.separator
   for (start, c) in unicode.char_indices(text) {
     kind = kind_of(c)
