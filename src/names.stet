@@ -35,6 +35,8 @@ pub fn Names.new(pseudonyms: [Pseudonym]) -> Names {
     entry.pseudonym == pseudonyms[at] and entry.keys == keys_of(pseudonyms[at].name)
   }
 
+  claim result.hidden_words == pseudonyms.flat_map(pseudonym => pseudonym.hidden_words())
+
   var by_first_key = Map<Text, List<Entry>>()
   entries = pseudonyms.map(pseudonym => Entry { pseudonym, keys: keys_of(pseudonym.name) })
   for entry in entries { by_first_key.get_or_insert(entry.keys[0], []).push(entry) }
@@ -45,6 +47,9 @@ pub fn Names.new(pseudonyms: [Pseudonym]) -> Names {
 fn keys_of(text: Str) -> List<Text> { tokenize(text).map(token => token.key) }
 
 fn Pseudonym.hidden_words(self) -> List<HiddenWord> {
+  claim result.map(word => word.key) == main_words(@name)
+  claim every word in result { word.shown_keys == keys_of(@replacement) }
+
   shown_keys = keys_of(@replacement)
   main_words(@name).map(key => HiddenWord { key, shown_keys })
 }
@@ -110,12 +115,24 @@ pub fn Names.replace_in(self, text: Str, context: Context = :prose) -> Text {
 // it's reported and not changed. This takes the text as it was, since afterward a real "Marie"
 // can't be told from one in somebody else's pseudonym.
 pub fn Names.leaves_lookalike(self, text: Str, context: Context = :prose) -> Bool {
-  tokens = tokenize(text)
-  var is_replaced = List.filled(tokens.size, false)
-  for found in @matches(text, tokens, context) {
-    for at in found.from..found.to { is_replaced[at] = true }
+  // Part of a name never gets out unreported, unless that name's own pseudonym has it too.
+  claim result or every at, token in tokenize(text) {
+    every word in @hidden_words {
+      token.key != word.key
+        or word.shown_keys.has(word.key)
+        or is_within(@matches(text, tokenize(text), context), at)
+    }
   }
 
+  // It takes a word that's left, and that begins as a hidden one does, to raise a report.
+  claim not result or any at, token in tokenize(text) {
+    not is_within(@matches(text, tokenize(text), context), at) and any word in @hidden_words {
+      token.key.starts_with(word.key) or word.key.starts_with(token.key)
+    }
+  }
+
+  tokens = tokenize(text)
+  is_replaced = flag_matched(@matches(text, tokens, context), tokens.size)
   for at in 0..tokens.size {
     if not is_replaced[at] and @hidden_words.any(word => word.resembles(text, tokens[at..])) {
       return true
@@ -123,6 +140,26 @@ pub fn Names.leaves_lookalike(self, text: Str, context: Context = :prose) -> Boo
   }
 
   false
+}
+
+fn flag_matched(matches: [Match], token_count: Size) -> List<Bool> {
+  claim result.size == token_count
+  claim every at, flag in result { flag == is_within(matches, at) }
+
+  var flags = List.filled(token_count, false)
+  for done, found in matches {
+    invariant every at, flag in flags { flag == is_within(matches[..done], at) }
+
+    for next in found.from..found.to {
+      invariant every at, flag in flags {
+        flag == (is_within(matches[..done], at) or found.from <= at < next)
+      }
+
+      flags[next] = true
+    }
+  }
+
+  flags
 }
 
 // Returns whether `rest` begins with this word, perhaps with an ending, or split in two as
@@ -241,6 +278,10 @@ spec fn Entry.is_written(self, text: Str, rest: [Token], context: Context) -> Bo
       or is_lower_case(@pseudonym.name)
       or not is_lower_case(text.slice(rest[0].start, rest[0].end) else ""))
     and not ends_in_not(rest[@keys.size - 1..])
+}
+
+spec fn is_within(matches: [Match], at: Int) -> Bool {
+  any found in matches { found.from <= at < found.to }
 }
 
 spec fn spliced(text: [u8], tokens: [Token], matches: [Match]) -> [u8] {
