@@ -19,6 +19,8 @@ pub Request is Json
 // `time` is in the transcript's own times, and is left out to ask for all of it.
 pub data Wanted { transcript: Filled, time: Span? }
 
+fn Wanted.span(self) -> Span { @time else Span { start_ms: 0, end_ms: spans.max_millis } }
+
 pub type Filled = Text where not it.is_blank(), "can't be blank"
 
 // There's an outcome for each of the request's excerpts, in its order.
@@ -28,10 +30,27 @@ pub type Outcome = included(Excerpt) | left_out(LogLine)
 // Text from the request, under the pseudonyms of every interview whose consent was confirmed.
 pub data Heading { text: Text, has_lookalike: Bool }
 
+// What the servers sent during this run, and the time after their last answer.
+data Gathered {
+  transcripts: Map<Text, Fetched<Transcript>>,  // by their ids
+  answers: Map<Text, Fetched<Answer>>,          // by their interviews
+  now: Moment,
+}
+
 type Fetched<T> = arrived(T) | failed(LogLine)
 data LeftOut { reason: LogLine }
 
 pub fn assemble(servers: Servers, request: Request) -> Assembled {
+  gathered = gather(servers, request)
+  names = Names.new(gathered.pseudonyms(request.audience))
+  Assembled {
+    title: heading(request.title, names),
+    audience: heading(request.audience, names),
+    outcomes: request.excerpts.map(wanted => gathered.outcome(wanted, request.audience)),
+  }
+}
+
+fn gather(servers: Servers, request: Request) -> Gathered {
   ids = Set.of(request.excerpts.map(wanted => Text(wanted.transcript))).keys()
   transcripts = fetch_each(ids, id => servers.transcript(id))
 
@@ -42,29 +61,27 @@ pub fn assemble(servers: Servers, request: Request) -> Assembled {
   }
 
   answers = fetch_each(interviews.keys(), id => servers.consent_answer(id, request.audience))
+  Gathered { transcripts, answers, now: Clock.now() }
+}
 
-  now = Clock.now()
-  var outcomes = List<Outcome>(), pseudonyms = Map<Text, List<Pseudonym>>()
-  for wanted in request.excerpts {
-    outcomes.push(
-      {
-        transcript = transcript_from(transcripts[wanted.transcript])
-        consent =
-          consent_from(answers[transcript.interview], transcript.interview, request.audience, now)
-        pseudonyms[consent.interview] = consent.terms.pseudonyms
-        Outcome.included(take_excerpt(transcript, wanted, consent))
-      } catch e {
-        :left_out(e.reason)
-      }
-    )
+fn Gathered.outcome(self, wanted: Wanted, audience: Str) -> Outcome {
+  {
+    transcript = transcript_from(@transcripts[wanted.transcript])
+    consent = consent_from(@answers[transcript.interview], transcript.interview, audience, @now)
+    Outcome.included(take_excerpt(transcript, wanted, consent))
+  } catch e {
+    :left_out(e.reason)
+  }
+}
+
+fn Gathered.pseudonyms(self, audience: Str) -> List<Pseudonym> {
+  var listed = List<Pseudonym>()
+  for interview, fetched in @answers {
+    consent = consent_from(fetched, interview, audience, @now) catch _ { continue }
+    listed.extend(consent.terms.pseudonyms)
   }
 
-  names = Names.new(pseudonyms.values().flat_map(each_list => each_list))
-  Assembled {
-    title: heading(request.title, names),
-    audience: heading(request.audience, names),
-    outcomes,
-  }
+  listed
 }
 
 fn heading(text: Str, names: Names) -> Heading {
@@ -97,8 +114,7 @@ fn consent_from(fetched: Fetched<Answer>, interview: Str, audience: Str, now: Mo
 }
 
 fn take_excerpt(transcript: Transcript, wanted: Wanted, consent: Consent) -> Excerpt {
-  time = wanted.time else Span { start_ms: 0, end_ms: spans.max_millis }
-  excerpt = Excerpt.of(transcript, time, consent) catch mismatch {
+  excerpt = Excerpt.of(transcript, wanted.span(), consent) catch mismatch {
     fail LeftOut { reason: "can't use the transcript: {mismatch.reason}" }
   }
 
