@@ -2,7 +2,7 @@
 import error
 import json { Json }
 import tasks
-import ./consent { Answer, Consent }
+import ./consent { Answer, Consent, confirm }
 import ./excerpt { Excerpt }
 import ./names { Names, Pseudonym }
 import ./servers { Servers }
@@ -41,6 +41,17 @@ type Fetched<T> = arrived(T) | failed(LogLine)
 data LeftOut { reason: LogLine }
 
 pub fn assemble(servers: Servers, request: Request) -> Assembled {
+  // Everything is decided from this run's answers, for the request's own audience.
+  claim before gather(_, asked) { asked == request }
+  claim result.outcomes.size == request.excerpts.size
+  claim last gather returned sent and every at, wanted in request.excerpts {
+    result.outcomes[at] == sent.outcome(wanted, request.audience)
+  }
+
+  claim last gather returned sent
+    and result.title == heading(request.title, Names.new(sent.pseudonyms(request.audience)))
+    and result.audience == heading(request.audience, Names.new(sent.pseudonyms(request.audience)))
+
   gathered = gather(servers, request)
   names = Names.new(gathered.pseudonyms(request.audience))
   Assembled {
@@ -51,6 +62,20 @@ pub fn assemble(servers: Servers, request: Request) -> Assembled {
 }
 
 fn gather(servers: Servers, request: Request) -> Gathered {
+  claim before Servers.consent_answer(_, _, audience) { audience == request.audience }
+
+  // Each answer is one that the register gave during this call.
+  claim every _, fetched in result.answers {
+    if fetched is :arrived(answer) {
+      any Servers.consent_answer(_, _, _) returned sent { sent == answer }
+    }
+  }
+
+  // No transcript stands in for another.
+  claim every id, fetched in result.transcripts {
+    if fetched is :arrived(transcript) { transcript.id == id }
+  }
+
   ids = Set.of(request.excerpts.map(wanted => Text(wanted.transcript))).keys()
   transcripts = fetch_each(ids, id => servers.transcript(id))
 
@@ -65,6 +90,26 @@ fn gather(servers: Servers, request: Request) -> Gathered {
 }
 
 fn Gathered.outcome(self, wanted: Wanted, audience: Str) -> Outcome {
+  // An excerpt is included exactly when its consent is confirmed and it has a passage to screen.
+  claim if @transcripts.get(wanted.transcript) is some(:arrived(source))
+      and @answers.get(source.interview) is some(:arrived(answer))
+      and confirm(answer, source.interview, audience, @now) returns confirmed
+      and Excerpt.of(source, wanted.span(), confirmed) returns excerpt
+      and excerpt.released_count + excerpt.withheld_count > 0 {
+    result == :included(excerpt)
+  } else {
+    result is :left_out(_)
+  }
+
+  // Nothing is released on a grant for another audience or interview, or on no grant at all.
+  claim if result is :included(_) {
+    @transcripts.get(wanted.transcript) is some(:arrived(source))
+      and @answers.get(source.interview) is some(:arrived(answer))
+      and answer.status is :granted
+      and answer.audience == audience
+      and answer.interview == source.interview
+  }
+
   {
     transcript = transcript_from(@transcripts[wanted.transcript])
     consent = consent_from(@answers[transcript.interview], transcript.interview, audience, @now)
@@ -75,6 +120,15 @@ fn Gathered.outcome(self, wanted: Wanted, audience: Str) -> Outcome {
 }
 
 fn Gathered.pseudonyms(self, audience: Str) -> List<Pseudonym> {
+  // These are the pseudonyms of all the confirmed interviews, and of no other.
+  claim every pseudonym: Pseudonym {
+    result.has(pseudonym) == any interview, fetched in @answers {
+      fetched is :arrived(answer)
+        and confirm(answer, interview, audience, @now) returns confirmed
+        and confirmed.terms.pseudonyms.has(pseudonym)
+    }
+  }
+
   var listed = List<Pseudonym>()
   for interview, fetched in @answers {
     consent = consent_from(fetched, interview, audience, @now) catch _ { continue }
@@ -85,6 +139,9 @@ fn Gathered.pseudonyms(self, audience: Str) -> List<Pseudonym> {
 }
 
 fn heading(text: Str, names: Names) -> Heading {
+  claim result.text == names.replace_in(text)
+    and result.has_lookalike == names.leaves_lookalike(text)
+
   Heading { text: names.replace_in(text), has_lookalike: names.leaves_lookalike(text) }
 }
 
@@ -106,7 +163,7 @@ fn transcript_from(fetched: Fetched<Transcript>) -> read Transcript {
 
 fn consent_from(fetched: Fetched<Answer>, interview: Str, audience: Str, now: Moment) -> Consent {
   match fetched {
-    :arrived(answer) => consent.confirm(answer, interview, audience, now) catch refusal {
+    :arrived(answer) => confirm(answer, interview, audience, now) catch refusal {
       fail LeftOut { reason: refusal.reason }
     }
     :failed(reason) => fail LeftOut { reason: "can't confirm consent: {reason}" }

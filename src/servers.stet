@@ -21,6 +21,8 @@ fn patient(take client: web.Client) -> web.Client {
 }
 
 pub fn Servers.transcript(self, id: Str) -> Transcript {
+  claim if succeeds { result.id == id }
+
   fetched = fetch_current<Transcript>(@transcripts, "/transcripts/{id}")
   if fetched.id != id { fail error.other("the server sent another transcript") }
   fetched
