@@ -6,7 +6,7 @@ import cli
 import io
 import json
 import web
-import ./assembly { Assembled, Request }
+import ./assembly { Assembled, Outcome, Request }
 import ./excerpt { Excerpt }
 import ./packet
 import ./packet_file
@@ -27,7 +27,22 @@ type Failure = bad_input(LogLine) | not_written(LogLine)
 claim before assembly.assemble(_, _) { packet_file.reserve returned _ }
 claim never uses web.Http.send except [assembly.assemble]
 
+// What's saved is the page of what this run assembled for its request.
+claim before assembly.assemble(_, request) { last read_request returned asked and request == asked }
+
+claim before packet_file.Reserved.fill(_, page) {
+  last assembly.assemble returned assembled
+    and page.text()
+      == packet.render(assembled.title.text, assembled.audience.text, shown(assembled.outcomes))
+        .text()
+}
+
+// Only these steps touch a file, so nothing else can keep a download for a later run.
+claim never uses files except [read_request, packet_file.reserve, packet_file.Reserved.fill]
+
 fn run(options: Options) -> Assembled {
+  claim if succeeds { packet_file.Reserved.fill returned _ }
+
   request = read_request(options)
   place = packet_file.reserve(options.out.path()) catch e {
     fail Failure.not_written("can't write the packet, so any earlier one is still there: {e}")
@@ -35,16 +50,26 @@ fn run(options: Options) -> Assembled {
 
   sources = servers.from_env() catch e { fail Failure.bad_input("{e}") }
   assembled = assembly.assemble(sources, request)
-  excerpts = assembled.outcomes.map(outcome => match outcome {
+  page = packet.render(assembled.title.text, assembled.audience.text, shown(assembled.outcomes))
+  place.fill(page) catch e { fail Failure.not_written("can't write the packet: {e}") }
+
+  assembled
+}
+
+fn shown(outcomes: [Outcome]) -> List<Excerpt> {
+  // An excerpt that's left out is one mark, whatever the reason.
+  claim result.size == outcomes.size and every at, outcome in outcomes {
+    if outcome is :included(excerpt) {
+      result[at] == excerpt
+    } else {
+      result[at].blocks == [:mark] and result[at].credits.is_empty()
+    }
+  }
+
+  outcomes.map(outcome => match outcome {
     :included(excerpt) => excerpt
     :left_out(_) => Excerpt.left_out()
   })
-
-  place.fill(packet.render(assembled.title.text, assembled.audience.text, excerpts)) catch e {
-    fail Failure.not_written("can't write the packet: {e}")
-  }
-
-  assembled
 }
 
 fn read_request(options: Options) -> Request {

@@ -157,6 +157,31 @@ test "once consent is withdrawn, the next packet has nothing from that interview
   })
 }
 
+test "the page is the same whether an interview is all restricted, withdrawn or missing" {
+  restricted = mill_terms.replace(`"end_ms": 5000`, `"end_ms": 60000`)
+  (peer, behavior) = each(
+    (
+      "register",
+      Behavior {
+        path: "/consent/mill",
+        body: answer("mill", "schools", "granted", restricted).body,
+      },
+    ),
+    ("transcripts", Behavior { path: "/transcripts/mill-radio", response: :status(404) }),
+  )
+  with_archive(() => {
+    write_file("request", both.replace("Marie at work", "Work"))
+    Peers.mill_status = "withdrawn"
+    expect make_packet().exit_code == 1
+    withdrawn = read_file("packet")
+
+    Peers.mill_status = "granted"
+    set_peer_behavior(peer, behavior)
+    _ = make_packet()
+    expect read_file("packet") == withdrawn
+  })
+}
+
 test "if consent can't be confirmed, an earlier download isn't used" {
   path = "/consent/mill"
   trouble = each(
