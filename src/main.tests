@@ -411,6 +411,18 @@ test "the title gets the pseudonyms of every confirmed interview, even one with 
   })
 }
 
+test "if two interviews list one name, each keeps its pseudonym and the title gets the first" {
+  with_archive(() => {
+    listed = `"pseudonyms": [{"name": "Marie", "replacement": "Jo"}]`
+    body = answer("farm", "schools", "granted", open_terms.replace(`"pseudonyms": []`, listed)).body
+    set_peer_behavior("register", Behavior { path: "/consent/farm", body })
+    set_peer_behavior("transcripts", Behavior { path: "/transcripts/mill-radio", delay: 5s })
+    expect make_packet().exit_code == 0
+    expect packet_lines()
+      == packet_of("Anne at work", mill_lines, ["Ivan", "Jo grew flax.", "Farm Museum"])
+  })
+}
+
 test "staff are told if part of a hidden name is left in the title" {
   with_archive(() => {
     hide_helene()

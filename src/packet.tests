@@ -76,3 +76,11 @@ test "any speaker, words and credits read back from the page" (
   expect read_back(page, "words") == [words]
   expect read_back(page, "credit") == credits
 }
+
+test "the page opens with its title and audience, and has a browser keep accents and spaces" {
+  page = render("Mill", "schools", []).text()
+  expect page.starts_with("<!doctype html>\n<meta charset=\"utf-8\">\n")
+  expect page.ends_with("<h1>Mill</h1>\n<p class='audience'>Prepared for: schools</p>\n")
+  expect page.lines()
+    .any(line => line.contains(".words") and line.contains("white-space: pre-wrap"))
+}
