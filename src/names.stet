@@ -134,9 +134,7 @@ pub fn Names.leaves_lookalike(self, text: Str, context: Context = :prose) -> Boo
   tokens = tokenize(text)
   is_replaced = flag_matched(@matches(text, tokens, context), tokens.size)
   for at in 0..tokens.size {
-    if not is_replaced[at] and @hidden_words.any(word => word.resembles(text, tokens[at..])) {
-      return true
-    }
+    if not is_replaced[at] and @begins_with_lookalike(text, tokens[at..]) { return true }
   }
 
   false
@@ -162,14 +160,19 @@ fn flag_matched(matches: [Match], token_count: Size) -> List<Bool> {
   flags
 }
 
-// Returns whether `rest` begins with this word, perhaps with an ending, or split in two as
-// "LeBlanc" is in "Le Blanc". A word that the name's own pseudonym keeps is no secret.
-fn HiddenWord.resembles(self, text: Str, rest: [Token]) -> Bool {
+// With a capital, a hidden word may have an ending, or be split in two as "LeBlanc" is in
+// "Le Blanc". A word that the name's own pseudonym keeps is no secret.
+fn Names.begins_with_lookalike(self, text: Str, rest: [Token]) -> Bool {
   token = rest[0]
-  is_split = rest.size > 1 and @key.strip_prefix(token.key) == rest[1].key
-  if not (is_split or token.key.starts_with(@key)) { return false }
-  if @shown_keys.has(if is_split { @key } else { token.key }) { return false }
-  token.key == @key or not is_lower_case(text[token.start..token.end])
+  if is_lower_case(text[token.start..token.end]) {
+    return @hidden_words.any(word => token.key == word.key and not word.shown_keys.has(word.key))
+  }
+
+  @hidden_words.any(word => {
+    if token.key.starts_with(word.key) { return not word.shown_keys.has(token.key) }
+    is_split = rest.size > 1 and word.key.strip_prefix(token.key) == rest[1].key
+    is_split and not word.shown_keys.has(word.key)
+  })
 }
 
 // Returns the names to replace, in order. One that lies within an earlier one is left out.

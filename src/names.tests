@@ -122,6 +122,7 @@ test "part of a name is noticed if it's listed in lower case, or typed joined or
   (name, text) = each(
     ("Marie kîsikâw", "Mrs. kîsikâw came."),
     ("Hélène tremblay", "Mrs. Tremblay came."),
+    ("Anne côté", "Mme Côté came."),
     ("Sean O'Neil", "Mr. ONeil came."),
     ("Anna van der Berg", "The Vanderbergs came."),
     ("Marie LeBlanc", "Mme Le Blanc came."),
@@ -133,4 +134,13 @@ test "part of a name is noticed if it's listed in lower case, or typed joined or
 test "particles, and ordinary words that only spell a name together, aren't noticed" {
   names = Names.new([pseudonym("Anna van der Berg", "Claire"), pseudonym("Marie LeBlanc", "Jo")])
   expect not names.leaves_lookalike(each("The van left.", "Le vin, le blanc."))
+}
+
+test "a name's main words leave out initials and particles, unless they're joined to the next" {
+  expect main_words("J. Anna van der Berg") == ["janna", "anna", "vanderberg", "derberg", "berg"]
+}
+
+test "a surname that its own pseudonym keeps isn't noticed, however it's typed" {
+  names = Names.new([pseudonym("Marie LeBlanc", "Jo LeBlanc")])
+  expect not names.leaves_lookalike(each("LeBlanc", "leblanc", "Le Blanc"))
 }
