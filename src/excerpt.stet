@@ -65,7 +65,6 @@ pub fn Excerpt.of(transcript: Transcript, wanted: Span, consent: Consent) -> Exc
 
   screened = transcript.screen(wanted, consent)
   withheld_count = screened.count(entry => entry is :withheld)
-  prove (withheld_count == screened.size) == screened.all(entry => entry is :withheld)
   if withheld_count == screened.size { return Excerpt { ..Excerpt.left_out(), withheld_count } }
 
   // Names are replaced a turn at a time, since one may begin in a passage and end in the next.

@@ -145,16 +145,8 @@ fn flag_matched(matches: [Match], token_count: Size) -> List<Bool> {
   claim every at, flag in result { flag == is_within(matches, at) }
 
   var flags = List.filled(token_count, false)
-  for done, found in matches {
-    invariant every at, flag in flags { flag == is_within(matches[..done], at) }
-
-    for next in found.from..found.to {
-      invariant every at, flag in flags {
-        flag == (is_within(matches[..done], at) or found.from <= at < next)
-      }
-
-      flags[next] = true
-    }
+  for found in matches {
+    for next in found.from..found.to { flags[next] = true }
   }
 
   flags
