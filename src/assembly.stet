@@ -19,7 +19,17 @@ pub Request is Json
 // `time` is in the transcript's own times, and is left out to ask for all of it.
 pub data Wanted { transcript: Filled, time: Span? }
 
-fn Wanted.span(self) -> Span { @time else Span { start_ms: 0, end_ms: spans.max_millis } }
+fn Wanted.span(self) -> Span {
+  claim if @time is some(time) {
+    result == time
+  } else {
+    every span: Span {
+      result.start_ms <= span.start_ms and span.end_ms <= result.end_ms
+    }
+  }
+
+  @time else Span { start_ms: 0, end_ms: spans.max_millis }
+}
 
 pub type Filled = Text where not it.is_blank(), "can't be blank"
 
