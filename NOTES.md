@@ -11,6 +11,9 @@
   if "Marie" is listed, and "marie" is left, with a warning to staff.
 - **Should a warning about a name stop the packet?** It doesn't, and doesn't change the exit code,
   because a name like Will would raise one in most excerpts.
+- **Should a name be hidden throughout the packet?** It's hidden in its own interview, the title and
+  the audience. If another narrator says it, it goes out with no warning, since it may be someone
+  else's. So does a name in the title or the audience if its interview's consent isn't confirmed.
 - **What about packets that were already handed out?** They can't be recalled. Only the file at
   `--out` is replaced, and not even that if the request can't be read or the file can't be written.
 
@@ -30,7 +33,8 @@
 - If any passage or clip lies past the end of its version, or has no length, the whole transcript is
   left out. So is the whole interview if one of its restrictions has no length.
 - An answer that a cache has kept (one with an `Age` above 0) is refused, and so is a redirect.
-- A call that fails in passing is tried up to three times, for 30 seconds each.
+- A call that fails in passing is tried up to three times, for 30 seconds each. That covers a lost
+  connection, a timeout and the statuses 429, 502, 503 and 504, but not 500.
 - The register is asked once for each interview, after all the transcripts have arrived. Expiry is
   judged after its last answer.
 - A speaker's consecutive passages form one turn, and a name is found across their line breaks.

@@ -59,15 +59,39 @@ holds its start but not its end.
 
 ## What's proved, and what's tested
 
-**Proved,** taking the servers' answers as true:
-- Unless it refuses the whole transcript, screening withholds a passage exactly when one of its
-  moments, followed back through any number of edits, is restricted. It passes on every other
-  requested passage unchanged and in order.
-- Every moment that screening releases has a known place in the original, outside all restrictions.
-- An answer counts as consent exactly when it's an unexpired grant, with terms, for the interview and
-  audience asked about. Screening refuses another interview's consent.
-- No server is asked until the step that reserves the packet's file has succeeded.
+**Proved,** taking the servers' answers as true, for runs that don't crash:
+- *Consent.* An answer counts as consent exactly when it's an unexpired grant, with terms, for the
+  transcript's interview and the request's audience. An excerpt is included exactly when this run
+  has such an answer, and a sound transcript with a passage in the time asked for.
+- *Edits.* A transcript is sound exactly when each clip and passage lies within its own version of
+  the recording, and no version lasts 2^53 ms or more.
+- *Restrictions.* A passage is withheld exactly when one of its moments, followed back through any
+  number of edits, is restricted. Every released moment has a known place in the original.
+- *Words.* Every other passage of an included excerpt is on the page, in order and under its
+  speaker. Its text is unchanged but for the names, and escaped for HTML.
+- *Names.* Wherever a name that an interview lists is written in its words, speakers or credits, or
+  in the title or the audience, a pseudonym takes its place. It gets its own, unless it lies within
+  another listed name.
+- *Leftover names.* If one of a name's main words is left in any of those places, that excerpt, title
+  or audience is flagged for a look, unless the name's own pseudonym has that word too.
+- *Credits.* An excerpt that has any words is followed on the page by all of its credits.
+- *Marks.* Every mark is the same, and a run of withheld passages gets just one. An excerpt with
+  nothing released is one mark and no credit, whatever the reason.
+- *The file.* No server is asked until the step that reserves the file has succeeded. The step that
+  saves it is given this run's page. Apart from reading the request, no other step touches a file.
 
-**Only tested:** fetching and reading the answers, and what happens when a server or the disk fails;
-that a sound edit history is accepted; replacing names; credits and marks; getting the screened
-passages onto the page; and that reserving the file clears an earlier packet and stops a slower run.
+**Where the proofs stop.** These are only tested:
+- Fetching and reading the answers: retries, time limits, caches, redirects, that an answer which
+  arrives is kept, and what happens when a server or the disk fails.
+- That consent is asked for last, and that the clock is read after it.
+- What counts as a name being written: splitting a text into words, ignoring accents and capitals,
+  telling that a word is in lower case or ends in "n't", and choosing between Côté and Cote.
+- Which of a name's words are its main ones, noticing one that has an ending or is split in two,
+  and printing the warning for what's flagged.
+- Printing the title and the audience at the top of the page, the report and the exit codes.
+- That reserving the file clears an earlier packet and stops a slower run, and that saving writes it.
+
+**Checked on every run,** as the request and the answers are read: that no field is unknown or
+missing, that each span has a length, and that each name and pseudonym has a letter.
+
+Nothing checks how a browser draws the page.
