@@ -71,7 +71,7 @@ holds its start but not its end.
   speaker. Its text is unchanged but for the names, and escaped for HTML.
 - *Names.* Wherever a name that an interview lists is written in its words, speakers or credits, or
   in the title or the audience, a pseudonym takes its place. It gets its own, unless it lies within
-  another listed name.
+  another listed name. "rose" in a sentence doesn't count as Rose, nor "Don't" as Don.
 - *Leftover names.* If one of a name's main words is left in any of those places, that excerpt, title
   or audience is flagged for a look, unless the name's own pseudonym has that word too.
 - *Credits.* An excerpt that has any words is followed on the page by all of its credits.
