@@ -41,6 +41,7 @@ test "only a 200 is an answer" {
 test "a copy that a cache has kept is no answer" {
   expect is_answer(web.reply(200, grant, [("Age", "0")]))
   expect not is_answer(web.reply(200, grant, [("Age", "3600")]))
+  expect not is_answer(web.reply(200, grant, [("Age", "0"), ("Age", "3600")]))
 }
 
 test "terms that aren't wholly understood are no answer" {
