@@ -43,7 +43,7 @@ fn fetch_current<T: Json + Owned>(server: web.Client, path: Url) -> T {
 
   response = server.request(path, call)
   if response.status != 200 { fail error.other("the answer has status {response.status}") }
-  if response.header("age") is some(age) and age != "0" {
+  if response.headers.all("age").any(age => age != "0") {
     fail error.other("the answer is an old copy from a cache")
   }
 
