@@ -40,6 +40,9 @@ claim before packet_file.Reserved.fill(_, page) {
 // Only these steps touch a file, so nothing else can keep a download for a later run.
 claim never uses files except [read_request, packet_file.reserve, packet_file.Reserved.fill]
 
+// A closed standard output ends the program, so every warning comes before anything is printed.
+claim before Log.line(_) { Console.line never called and Console.print never called }
+
 fn run(options: Options) -> Assembled {
   claim if succeeds { packet_file.Reserved.fill returned _ }
 
