@@ -18,8 +18,8 @@ let the folder `demo/` stand in for both servers:
 
 It prints this, and exits with 1 because the second narrator has withdrawn:
 
-    excerpt 1: 4 released, 1 withheld
     excerpt 2 is left out: consent isn't granted for this audience
+    excerpt 1: 4 released, 1 withheld
 
 A [request](demo/request.json) has a `title`, an `audience` and a list of `excerpts`. Each names a
 `transcript`, and may have a `time`, which picks the passages that overlap it in that transcript.
@@ -32,6 +32,8 @@ can't be replaced or warned of.
 | 1 | The packet is written, but an excerpt is left out. Standard error says why. |
 | 2 | The command line, the request or a setting is wrong. |
 | 3 | The packet couldn't be written, or a later run took the file over. |
+
+The counts are printed last. If standard output is closed or full, the code is 141 or 101 instead.
 
 Once the request has been read, any earlier packet at `--out` is replaced by a "not ready" notice,
 so a run that fails doesn't leave old words there. Nothing else is kept between runs.

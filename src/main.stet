@@ -98,14 +98,16 @@ fn report(assembled: Assembled) {
   if assembled.audience.has_lookalike { ask_for_a_look("the audience") }
   for at, outcome in assembled.outcomes {
     match outcome {
-      :included(excerpt) => {
-        Console.line(
-          "excerpt {at + 1}: {excerpt.released_count} released, {excerpt.withheld_count} withheld"
-        )
-        if excerpt.has_lookalike { ask_for_a_look("excerpt {at + 1}") }
-      }
+      :included(excerpt) => if excerpt.has_lookalike { ask_for_a_look("excerpt {at + 1}") }
       :left_out(reason) => Log.line("excerpt {at + 1} is left out: {reason}")
     }
+  }
+
+  for at, outcome in assembled.outcomes {
+    :included(excerpt) = outcome else continue
+    Console.line(
+      "excerpt {at + 1}: {excerpt.released_count} released, {excerpt.withheld_count} withheld"
+    )
   }
 }
 
