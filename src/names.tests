@@ -63,6 +63,11 @@ test "only an n't makes a name part of another word" {
   expect replaced("Don's, Don' t, Don 'tis, Marie't") == "Bill's, Bill' t, Bill 'tis, Anne't"
 }
 
+test "an apostrophe in or after a name doesn't keep it from being replaced" {
+  expect replaced("Don 'T-Bone' Walker") == "Bill 'T-Bone' Walker"
+  expect replaced("Jean-Paul OʻNeil") == "Luc"
+}
+
 test "a name or a replacement with no letter can't be read" {
   text = each(`{"name": " - ", "replacement": "A"}`, `{"name": "A", "replacement": ""}`)
   expect json.try_decode<Pseudonym>(text) is none
