@@ -254,6 +254,9 @@ fn Entry.begins(self, text: Str, rest: [Token], context: Context) -> Bool {
 
 // "Don't" isn't about Don, though "Don's" is.
 fn ends_in_not(rest: [Token]) -> Bool {
+  // Nothing that comes after a space can keep a name from being replaced.
+  claim if result { rest.size > 1 and rest[0].end == rest[1].start }
+
   [word, mark, ending, ..] = rest else return false
   word.key.ends_with("n") and mark.key == "'" and ending.key == "t" and mark.end == ending.start
 }

@@ -101,6 +101,24 @@ test "any name is found between any two texts" (name: Name, before: Text, after:
   expect Names.new([]).replace_in(before) == before
 }
 
+table Scrap  | text: Str {
+  apostrophe | "'"
+  small_t    | "t"
+  capital_t  | "T"
+  small_s    | "s"
+  space      | " "
+  stop       | "."
+}
+
+test "a name that stands apart is replaced, whatever is near it and however apostrophes look" (
+  scraps: List<Scrap>,
+) {
+  apostrophe = each("'", "`", "´", "‘", "’", "‛", "′", "ʹ", "ʻ", "ʼ", "ꞌ", "＇")
+  near = scraps.map(scrap => scrap.text).join("").replace("'", apostrophe)
+  names = Names.new([pseudonym("O'Brien", "Roy")])
+  expect names.replace_in("{near} O{apostrophe}Brien {near}") == "{near} Roy {near}"
+}
+
 fn leaves_lookalike(text: Str) -> Bool {
   names = Names.new([pseudonym("Marie J. de Tremblay", "Marie Roy"), pseudonym("Al", "Alf")])
   names.leaves_lookalike(text)
