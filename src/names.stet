@@ -258,7 +258,8 @@ fn ends_in_not(rest: [Token]) -> Bool {
   claim if result { rest.size > 1 and rest[0].end == rest[1].start }
 
   [word, mark, ending, ..] = rest else return false
-  word.key.ends_with("n") and mark.key == "'" and ending.key == "t" and mark.end == ending.start
+  is_one_word = word.end == mark.start and mark.end == ending.start
+  is_one_word and word.key.ends_with("n") and mark.key == "'" and ending.key == "t"
 }
 
 fn is_lower_case(word: Str) -> Bool {

@@ -50,7 +50,9 @@ fn joins_words(script: unicode.Script) -> Bool {
   script is :han | :hiragana | :katakana | :hangul | :thai | :lao | :khmer | :myanmar
 }
 
-fn is_apostrophe(c: Char) -> Bool { c is '\'' | '`' | '´' | '‘' | '’' | 'ʼ' }
+fn is_apostrophe(c: Char) -> Bool {
+  c is '\'' | '`' | '´' | '‘' | '’' | '‛' | '′' | 'ʹ' | 'ʻ' | 'ʼ' | 'ꞌ'
+}
 
 fn key_of(token: Str) -> Text {
   if token.is_ascii() and token != "`" { return token.lower_ascii() }
