@@ -49,6 +49,15 @@ test "names that differ only in accents keep their own pseudonyms" {
   expect names.replace_in("Côté, Cote, Coté") == "Roy, Hill, Hill"
 }
 
+test "so do names that differ only in capitals, and ones that run over a line" {
+  (first, second, text) = each(
+    ("MacDonald", "Macdonald", "MacDonald hit Macdonald"),
+    ("Marie Cote", "Marie Côté", "Marie Cote hit Marie\nCôté"),
+  )
+  names = Names.new([pseudonym(first, "Hill"), pseudonym(second, "Roy")])
+  expect names.replace_in(text) == "Hill hit Roy"
+}
+
 test "two names that share a word are both hidden" {
   names = Names.new([pseudonym("Anne Marie", "Jo"), pseudonym("Marie Roy", "Mme X")])
   expect names.replace_in("Anne Marie Roy came") == "Jo Mme X came"
