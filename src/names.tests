@@ -1,3 +1,4 @@
+import random
 import ./samples { pseudonym }
 
 fn replaced(text: Str) -> Text {
@@ -56,6 +57,27 @@ test "so do names that differ only in capitals, and ones that run over a line" {
   )
   names = Names.new([pseudonym(first, "Hill"), pseudonym(second, "Roy")])
   expect names.replace_in(text) == "Hill hit Roy"
+}
+
+test "a name that's spelled as it's listed gets its own pseudonym, however it's laid out" (
+  seed: u64,
+) {
+  gap = each(" ", "  ", "\n", "\u{a0}", "-")
+  apostrophe = each("'", "’")
+  accented = each("é", "e\u{301}", "é\u{ad}")
+  var listed = [
+    pseudonym("Réne D'Arcy", "A"),
+    pseudonym("Rene D'Arcy", "B"),
+    pseudonym("Réne d'Arcy", "C"),
+    pseudonym("Rene d'arcy", "D"),
+    pseudonym("RENE D'ARCY", "E"),
+  ]
+  var rng = random.new(seed)
+  rng.shuffle(edit listed)
+  for own in listed {
+    said = own.name.replace(" ", gap).replace("'", apostrophe).replace("é", accented)
+    expect Names.new(listed).replace_in(said) == own.replacement
+  }
 }
 
 test "two names that share a word are both hidden" {
