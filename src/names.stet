@@ -1,7 +1,7 @@
 // Replaces the names that a narrator asked to hide, and leaves the rest of a text as it is.
 import json { Json }
 import unicode
-import ./tokens { Token, tokenize }
+import ./tokens { Token, spelling, tokenize }
 
 pub data Pseudonym { name: Name, replacement: Name }
 pub Pseudonym is Json
@@ -233,8 +233,17 @@ fn Names.best_match(self, text: Str, rest: [Token], context: Context) -> Entry? 
   entries = try @by_first_key.get(rest[0].key)
   entries.filter(entry => entry.begins(text, rest, context)).min_by(entry => {
     written = text[rest[0].start..rest[entry.keys.size - 1].end]
-    (-entry.keys.size, unicode.name_key(written) != unicode.name_key(entry.pseudonym.name))
+    (-entry.keys.size, difference(written, entry.pseudonym.name))
   })
+}
+
+// Ranks how far apart two ways of writing a name are: not at all, in layout, in capitals or in
+// accents.
+fn difference(written: Str, listed: Str) -> Int {
+  if written == listed { return 0 }
+  (first, second) = (spelling(written), spelling(listed))
+  if first == second { return 1 }
+  if unicode.name_key(first) == unicode.name_key(second) { 2 } else { 3 }
 }
 
 fn Entry.begins(self, text: Str, rest: [Token], context: Context) -> Bool {

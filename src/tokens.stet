@@ -56,6 +56,16 @@ fn is_apostrophe(c: Char) -> Bool {
 
 fn key_of(token: Str) -> Text {
   if token.is_ascii() and token != "`" { return token.lower_ascii() }
+  text_search.fold(unicode.fold_full(plain_form(token)))
+}
+
+// Returns the tokens of `text` with a space between them. Unlike keys, they keep their capitals and
+// accents.
+pub fn spelling(text: Str) -> Text {
+  tokenize(text).map(token => plain_form(text[token.start..token.end])).join(" ")
+}
+
+fn plain_form(token: Str) -> Text {
   var visible = ""
   for c in token.chars {
     if not unicode.is_default_ignorable(c) {
@@ -63,5 +73,5 @@ fn key_of(token: Str) -> Text {
     }
   }
 
-  text_search.fold(unicode.fold_full(unicode.nfkc(visible)))
+  unicode.nfkc(visible)
 }
