@@ -181,6 +181,13 @@ test "part of a name is noticed if it's listed in lower case, or typed joined or
     ("Anna van der Berg", "The Vanderbergs came."),
     ("Marie LeBlanc", "Mme Le Blanc came."),
     ("Marie Tremblay", "Mme Trem-\nblay came."),
+    ("Tremblay", "That's T-R-E-M-B-L-A-Y."),
+    ("Tremblay", "Mrs. T[remblay] came."),
+    ("Hélène Tremblay", "Write to htremblay@mail.example."),
+    ("Ann Roy", "See archive.example/annroy."),
+    ("ONeil", "Mr. O'Neil came."),
+    ("J.T.", "JT came."),
+    ("Marie roy", "Mrs. Roy came."),
   )
   expect Names.new([pseudonym(name, "Claire")]).leaves_lookalike(text)
 }
