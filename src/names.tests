@@ -192,6 +192,41 @@ test "part of a name is noticed if it's listed in lower case, or typed joined or
   expect Names.new([pseudonym(name, "Claire")]).leaves_lookalike(text)
 }
 
+table Break  | text: Str {
+  unbroken   | ""
+  space      | " "
+  hyphen     | "-"
+  stop       | ". "
+  comma      | ", "
+  apostrophe | "’"
+  bracket    | "["
+  pause      | "...\n"
+}
+
+test "a name is noticed however it's broken up" (breaks: [Break; 8]) {
+  word = each("Tremblay", "TREMBLAY", "Ann")
+  var broken = ""
+  for at, letter in word.char_list() { broken.add("{letter}{breaks[at].text}") }
+  expect Names.new([pseudonym("Ann Tremblay", "Jo")]).leaves_lookalike("It's {broken} here.")
+}
+
+test "a long name is noticed whatever is stuck to it" (before: Text, after: Text) {
+  text = before + each("Tremblay", "tremblay") + after
+  names = Names.new([pseudonym("Hélène Tremblay", "Jo")])
+  expect names.leaves_lookalike(text) or not names.replace_in(text).contains("remblay")
+}
+
+test "a short name is noticed with a number stuck to it" (number: u16) {
+  word = each("roy", "Roy", "annroy")
+  names = Names.new([pseudonym("Ann Roy", "Jo")])
+  expect names.leaves_lookalike(each("{word}{number}", "{number}{word}"))
+}
+
+test "a short name isn't noticed inside an ordinary word" {
+  names = Names.new([pseudonym("Ann Roy", "Jo")])
+  expect not names.leaves_lookalike("Canned goods were destroyed by the annual royal visit.")
+}
+
 test "particles, and ordinary words that only spell a name together, aren't noticed" {
   names = Names.new([pseudonym("Anna van der Berg", "Claire"), pseudonym("Marie LeBlanc", "Jo")])
   expect not names.leaves_lookalike(each("The van left.", "Le vin, le blanc."))
