@@ -46,9 +46,12 @@
 - The longest listed name wins. Spaces, hyphens and the style of an apostrophe don't matter in it.
   A pseudonym is printed as the register spells it.
 - A speaker's label is replaced even in lower case. "Don't" is never taken for the name Don.
-- A word resembles part of a name if it's that part. With a capital, it may also have an ending
-  ("Tremblays") or be split in two ("Le Blanc"). An initial, or a particle of up to three small
-  letters such as "de", counts only when it's joined to what follows ("ONeil", "DeGrasse").
+- A word resembles a name if it's one of its parts, or all of them run together ("annroy", "JT"),
+  with or without a number ("roy52"). With a capital, it may have an ending ("Roys"). From a capital
+  or a lone letter, it may be in pieces ("Le Blanc", "r-o-y"). A part of five letters or more (fewer
+  outside the Latin alphabet) counts anywhere in a word ("htremblay"). A shorter one doesn't ("aroy").
+- An initial, or a particle of up to three small letters such as "de", counts only when it's joined
+  to what follows ("ONeil", "DeGrasse"). A name's last word is never a particle.
 - A leftover part of a name gets a warning even if it's in somebody else's pseudonym. It gets none if
   that name's own pseudonym keeps it, as "Marie Roy" does for "Marie Tremblay".
 - The packet's own words, such as "Excerpt" and "[Withheld]", are in English.

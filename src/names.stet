@@ -3,15 +3,20 @@ import json { Json }
 import unicode
 import ./tokens { Token, spelling, tokenize }
 
+// A name of this many bytes is seldom inside another word by chance, as "Roy" is in "destroyed".
+const telling_size = 5
+
 pub data Pseudonym { name: Name, replacement: Name }
 pub Pseudonym is Json
 
-pub type Name = Text where it.chars.any(c => unicode.is_letter(c)), "has to have a letter"
+pub type Name = Text where has_letter(it), "has to have a letter"
 
 pub type Names {
   by_first_key: Map<Text, List<Entry>>,  // pseudonyms, by the first token of their names
-  hidden_words: List<HiddenWord>,
+  hidden_by_key: Map<Text, List<HiddenWord>>,
+  longest_hidden_key: Size,
   entries: ProofOnly<List<Entry>>,
+  hidden_words: ProofOnly<List<HiddenWord>>,
 }
   // The index holds all of the entries, and nothing else.
   claim every entry in @entries {
@@ -19,6 +24,14 @@ pub type Names {
   }
   claim every _, found in @by_first_key {
     every entry in found { @entries.has(entry) }
+  }
+
+  // The same goes for the hidden words.
+  claim every word in @hidden_words {
+    @hidden_by_key.get(word.key) is some(found) and found.has(word)
+  }
+  claim every key, found in @hidden_by_key {
+    every word in found { word.key == key and @hidden_words.has(word) }
   }
 
 type Entry { pseudonym: Pseudonym, keys: List<Text> } where keys.size > 0
@@ -40,8 +53,18 @@ pub fn Names.new(pseudonyms: [Pseudonym]) -> Names {
   var by_first_key = Map<Text, List<Entry>>()
   entries = pseudonyms.map(pseudonym => Entry { pseudonym, keys: keys_of(pseudonym.name) })
   for entry in entries { by_first_key.get_or_insert(entry.keys[0], []).push(entry) }
+
   hidden_words = pseudonyms.flat_map(pseudonym => pseudonym.hidden_words())
-  Names { by_first_key, hidden_words, entries: proof_only(entries) }
+  var hidden_by_key = Map<Text, List<HiddenWord>>()
+  for word in hidden_words { hidden_by_key.get_or_insert(word.key, []).push(word) }
+
+  Names {
+    by_first_key,
+    hidden_by_key,
+    longest_hidden_key: hidden_words.map(word => word.key.size).max() else 0,
+    entries: proof_only(entries),
+    hidden_words: proof_only(hidden_words),
+  }
 }
 
 fn keys_of(text: Str) -> List<Text> { tokenize(text).map(token => token.key) }
@@ -55,12 +78,13 @@ fn Pseudonym.hidden_words(self) -> List<HiddenWord> {
 }
 
 // An initial or a particle such as "de" gives nobody away, so it only counts when it's joined to
-// what follows it, as in "ONeil" and "DeGrasse".
+// what follows it, as in "ONeil" and "DeGrasse". The whole name counts too, as in "annroy" and
+// "JT".
 fn main_words(name: Str) -> List<Text> {
+  tokens = tokenize(name).filter(token => has_letter(token.key))
   var words = List<Text>(), particles = List<Text>()
-  for token in tokenize(name) {
-    if not token.key.chars.any(c => unicode.is_letter(c)) { continue }
-    if is_particle(name, token) {
+  for at, token in tokens {
+    if token.key.size == 1 or (at < tokens.size - 1 and is_particle(name, token)) {
       particles.push(token.key)
     } else {
       for first in 0..=particles.size { words.push(particles[first..].join("") + token.key) }
@@ -68,15 +92,13 @@ fn main_words(name: Str) -> List<Text> {
     }
   }
 
+  if tokens.size > 1 { words.push_unique(tokens.map(token => token.key).join("")) }
   words
 }
 
 // A longer word in lower case may well be a name, as it is in Cree spelling, which has no capitals.
 fn is_particle(name: Str, token: Token) -> Bool {
-  token.key.size == 1
-    or (token.key.size <= 3
-      and is_lower_case(name[token.start..token.end])
-      and not is_lower_case(name))
+  token.key.size <= 3 and is_lower_case(name[token.start..token.end]) and not is_lower_case(name)
 }
 
 // In prose, "rose" is an ordinary word. As a speaker's label, it can only be Rose.
@@ -124,10 +146,10 @@ pub fn Names.leaves_lookalike(self, text: Str, context: Context = :prose) -> Boo
     }
   }
 
-  // It takes a word that's left, and that begins as a hidden one does, to raise a report.
+  // It takes a word that's left, and that holds or begins a hidden one, to raise a report.
   claim not result or any at, token in tokenize(text) {
     not is_within(@matches(text, tokenize(text), context), at) and any word in @hidden_words {
-      token.key.starts_with(word.key) or word.key.starts_with(token.key)
+      token.key.contains(word.key) or word.key.starts_with(token.key)
     }
   }
 
@@ -152,19 +174,56 @@ fn flag_matched(matches: [Match], token_count: Size) -> List<Bool> {
   flags
 }
 
-// With a capital, a hidden word may have an ending, or be split in two as "LeBlanc" is in
-// "Le Blanc". A word that the name's own pseudonym keeps is no secret.
 fn Names.begins_with_lookalike(self, text: Str, rest: [Token]) -> Bool {
-  token = rest[0]
-  if is_lower_case(text[token.start..token.end]) {
-    return @hidden_words.any(word => token.key == word.key and not word.shown_keys.has(word.key))
+  key = rest[0].key
+  has_capital = not is_lower_case(text[rest[0].start..rest[0].end])
+  @gives_away(key, key)
+    or @holds_hidden_word(key, has_capital)
+    or ((has_capital or key.size == 1) and @spells_hidden_word(rest))
+}
+
+// Returns whether `part` of `word` is hidden. A word that the name's own pseudonym has is no
+// secret.
+fn Names.gives_away(self, word: Str, part: Str) -> Bool {
+  claim result
+    == any hidden in @hidden_words { hidden.key == part and not hidden.shown_keys.has(word) }
+
+  @hidden_by_key.get(part) is some(found) and found.any(hidden => not hidden.shown_keys.has(word))
+}
+
+// Numbers aside, a short name has to be all of the word or, with a capital, its start, as in "the
+// Roys". A long one may be anywhere in it, as in "htremblay".
+fn Names.holds_hidden_word(self, word: Str, has_capital: Bool) -> Bool {
+  claim not result or any hidden in @hidden_words { word.contains(hidden.key) }
+
+  for from in 0..word.size {
+    is_start = from == 0 or word[from - 1].is_digit()
+    for to in from + 1..=min(word.size, from + @longest_hidden_key) {
+      is_end = to == word.size or word[to].is_digit()
+      counts = to - from >= telling_size or (is_start and (is_end or has_capital))
+      if counts and word.slice(from, to) is some(part) and @gives_away(word, part) { return true }
+    }
   }
 
-  @hidden_words.any(word => {
-    if token.key.starts_with(word.key) { return not word.shown_keys.has(token.key) }
-    is_split = rest.size > 1 and word.key.strip_prefix(token.key) == rest[1].key
-    is_split and not word.shown_keys.has(word.key)
-  })
+  false
+}
+
+// Returns whether `rest` begins with a hidden word in pieces, as in "Le Blanc" and "R-O-Y".
+fn Names.spells_hidden_word(self, rest: [Token]) -> Bool {
+  claim not result or any hidden in @hidden_words { hidden.key.starts_with(rest[0].key) }
+
+  if not has_letter(rest[0].key) { return false }
+  var joined = rest[0].key
+  for token in rest[1..] {
+    invariant joined.starts_with(rest[0].key)
+
+    if joined.size >= @longest_hidden_key { break }
+    if not has_letter(token.key) { continue }
+    joined.add(token.key)
+    if @gives_away(joined, joined) { return true }
+  }
+
+  false
 }
 
 // Returns the names to replace, in order. One that lies within an earlier one is left out.
@@ -270,6 +329,8 @@ fn ends_in_not(rest: [Token]) -> Bool {
   is_one_word = word.end == mark.start and mark.end == ending.start
   is_one_word and word.key.ends_with("n") and mark.key == "'" and ending.key == "t"
 }
+
+fn has_letter(text: Str) -> Bool { text.chars.any(c => unicode.is_letter(c)) }
 
 fn is_lower_case(word: Str) -> Bool {
   word.chars.any(c => unicode.is_lower(c)) and not word.chars.any(c => unicode.is_upper(c))

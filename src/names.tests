@@ -233,7 +233,8 @@ test "particles, and ordinary words that only spell a name together, aren't noti
 }
 
 test "a name's main words leave out initials and particles, unless they're joined to the next" {
-  expect main_words("J. Anna van der Berg") == ["janna", "anna", "vanderberg", "derberg", "berg"]
+  expect main_words("J. Anna van der Berg")
+    == ["janna", "anna", "vanderberg", "derberg", "berg", "jannavanderberg"]
 }
 
 test "a surname that its own pseudonym keeps isn't noticed, however it's typed" {
