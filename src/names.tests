@@ -41,6 +41,11 @@ test "ordinary words are left alone" {
   expect replaced(text) == text
 }
 
+test "a French word with d' or l' is ordinary in lower case, as any other is" {
+  names = Names.new([pseudonym("D'Amour", "Roy")])
+  expect names.replace_in("une lettre d'amour de Mme d'Amour") == "une lettre d'amour de Mme Roy"
+}
+
 test "a word in lower case is replaced if the register lists it that way" {
   expect Names.new([pseudonym("mémère", "Nan")]).replace_in("Mémère, mémère") == "Nan, Nan"
 }
