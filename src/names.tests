@@ -131,6 +131,31 @@ test "only the names change, and each just once" (sentence: List<(Word, Gap)>) {
   expect names.replace_in(said) == sentence.map(((word, gap)) => word.shown + gap.text).join("")
 }
 
+table Surname | listed: Str {
+  rose        | "Rose"
+  cote        | "Côté"
+  d_amour     | "D'Amour"
+  d_or        | "d’Or"
+  l_ecuyer    | "L’Écuyer"
+  l_heureux   | "L'HEUREUX"
+}
+
+test "a surname that's also a word is replaced with a capital, and kept and noticed without" (
+  sentence: List<(Surname, Bool, Gap)>,
+) {
+  names = Names.new(Surname.all.map(surname => pseudonym(surname.listed, "Roy")))
+  var said = "", shown = ""
+  for (surname, is_name, gap) in sentence {
+    word = unicode.lower(surname.listed)
+    said.add("{if is_name { surname.listed } else { word }}{gap.text}")
+    shown.add("{if is_name { "Roy" } else { word }}{gap.text}")
+    expect names.replace_in(word, :label) == "Roy"
+  }
+
+  expect names.replace_in(said) == shown
+  expect names.leaves_lookalike(said) == sentence.any(((_, is_name, _)) => not is_name)
+}
+
 test "any name is found between any two texts" (name: Name, before: Text, after: Text) {
   names = Names.new([Pseudonym { name, replacement: "Zzyzx" }])
   expect names.replace_in("{before} {name} . {after}").contains("Zzyzx")
