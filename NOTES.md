@@ -46,6 +46,7 @@
 - The longest listed name wins. Spaces, hyphens and the style of an apostrophe don't matter in it.
   A pseudonym is printed as the register spells it.
 - A speaker's label is replaced even in lower case. "Don't" is never taken for the name Don.
+  In a sentence, "d'amour" and "l'heureux" count as single words, so they're left, with a warning.
 - A word resembles a name if it's one of its parts, or all of them run together ("annroy", "JT"),
   with or without a number ("roy52"). With a capital, it may have an ending ("Roys"). From a capital
   or a lone letter, it may be in pieces ("Le Blanc", "r-o-y"). A part of five letters or more (fewer

@@ -314,11 +314,14 @@ fn Entry.begins(self, text: Str, rest: [Token], context: Context) -> Bool {
   }
 
   is_ordinary_word = context is :prose
-    and @keys.size == 1
-    and is_lower_case(text[rest[0].start..rest[0].end])
+    and @is_one_word()
+    and is_lower_case(text[rest[0].start..rest[@keys.size - 1].end])
     and not is_lower_case(@pseudonym.name)
   not is_ordinary_word and not ends_in_not(rest[@keys.size - 1..])
 }
+
+// "d'amour" is as much one word as "rose" is.
+fn Entry.is_one_word(self) -> Bool { @keys is [_] | ["d" | "l", "'", _] }
 
 // "Don't" isn't about Don, though "Don's" is.
 fn ends_in_not(rest: [Token]) -> Bool {
@@ -326,8 +329,8 @@ fn ends_in_not(rest: [Token]) -> Bool {
   claim if result { rest.size > 1 and rest[0].end == rest[1].start }
 
   [word, mark, ending, ..] = rest else return false
-  is_one_word = word.end == mark.start and mark.end == ending.start
-  is_one_word and word.key.ends_with("n") and mark.key == "'" and ending.key == "t"
+  is_joined = word.end == mark.start and mark.end == ending.start
+  is_joined and word.key.ends_with("n") and mark.key == "'" and ending.key == "t"
 }
 
 fn has_letter(text: Str) -> Bool { text.chars.any(c => unicode.is_letter(c)) }
@@ -343,9 +346,9 @@ spec fn Entry.is_written(self, text: Str, rest: [Token], context: Context) -> Bo
   rest.size >= @keys.size
     and (every at, key in @keys { rest[at].key == key })
     and (context is :label
-      or @keys.size > 1
+      or not @is_one_word()
       or is_lower_case(@pseudonym.name)
-      or not is_lower_case(text.slice(rest[0].start, rest[0].end) else ""))
+      or not is_lower_case(text.slice(rest[0].start, rest[@keys.size - 1].end) else ""))
     and not ends_in_not(rest[@keys.size - 1..])
 }
 
