@@ -448,3 +448,17 @@ test "a name in the audience is replaced or reported, as one in the title is" {
     expect packet_lines()[1] == "Prepared for: {shown}"
   })
 }
+
+fn needs_a_look(place: Str) -> Text {
+  "{place} needs a look: a word in it resembles a name that's to be hidden\n"
+}
+
+test "staff are told if one narrator says the name that another hides" {
+  with_archive(() => {
+    hide_helene()
+    body = mill_radio.replace("the mill", "Hélène Tremblay")
+    set_peer_behavior("transcripts", Behavior { path: "/transcripts/mill-radio", body })
+    expect make_packet().stderr.contains(needs_a_look("excerpt 1"))
+    expect packet_lines().has("I miss Hélène Tremblay.")
+  })
+}
