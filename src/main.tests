@@ -462,3 +462,21 @@ test "staff are told if one narrator says the name that another hides" {
     expect packet_lines().has("I miss Hélène Tremblay.")
   })
 }
+
+test "whichever word of an excerpt another interview hides, it's kept and reported" {
+  word = each("Ivan", "Marie", "Flax", "Museum", "Nobody")
+  name = each(word, "Hélène {word}")
+  is_farm_first = each(false, true)
+  with_archive(() => {
+    terms = mill_terms.replace(`"name": "Marie"`, "\"name\": \"{name}\"")
+    body = answer("mill", "schools", "granted", terms).body
+    set_peer_behavior("register", Behavior { path: "/consent/mill", body })
+    if is_farm_first {
+      write_file("request", both.replace("[", `[{"transcript": "farm-full"}, `))
+    }
+
+    warning = needs_a_look(if is_farm_first { "excerpt 1" } else { "excerpt 2" })
+    expect make_packet().stderr.contains(warning) == (word != "Nobody")
+    expect packet_lines().last_items(3) == farm_lines
+  })
+}
