@@ -12,8 +12,8 @@
 - **Should a warning about a name stop the packet?** It doesn't, and doesn't change the exit code,
   because a name like Will would raise one in most excerpts.
 - **Should a name be hidden throughout the packet?** It's hidden in its own interview, the title and
-  the audience. If another narrator says it, it goes out with no warning, since it may be someone
-  else's. So does a name in the title or the audience if its interview's consent isn't confirmed.
+  the audience. If another narrator says it, it's left, since it may be someone else's, and staff are
+  warned. There's no warning of a name if its interview's consent isn't confirmed.
 - **What about packets that were already handed out?** They can't be recalled. Only the file at
   `--out` is replaced, and not even that if the request can't be read or the file can't be written.
 

@@ -104,7 +104,7 @@ fn Gathered.outcome(self, wanted: Wanted, audience: Str) -> Outcome {
   claim if @transcripts.get(wanted.transcript) is some(:arrived(source))
       and @answers.get(source.interview) is some(:arrived(answer))
       and confirm(answer, source.interview, audience, @now) returns confirmed
-      and Excerpt.of(source, wanted.span(), confirmed) returns excerpt
+      and Excerpt.of(source, wanted.span(), confirmed, @pseudonyms(audience)) returns excerpt
       and excerpt.released_count + excerpt.withheld_count > 0 {
     result == :included(excerpt)
   } else {
@@ -123,7 +123,7 @@ fn Gathered.outcome(self, wanted: Wanted, audience: Str) -> Outcome {
   {
     transcript = transcript_from(@transcripts[wanted.transcript])
     consent = consent_from(@answers[transcript.interview], transcript.interview, audience, @now)
-    Outcome.included(take_excerpt(transcript, wanted, consent))
+    Outcome.included(take_excerpt(transcript, wanted, consent, @pseudonyms(audience)))
   } catch e {
     :left_out(e.reason)
   }
@@ -180,8 +180,13 @@ fn consent_from(fetched: Fetched<Answer>, interview: Str, audience: Str, now: Mo
   }
 }
 
-fn take_excerpt(transcript: Transcript, wanted: Wanted, consent: Consent) -> Excerpt {
-  excerpt = Excerpt.of(transcript, wanted.span(), consent) catch mismatch {
+fn take_excerpt(
+  transcript: Transcript,
+  wanted: Wanted,
+  consent: Consent,
+  watched: [Pseudonym],
+) -> Excerpt {
+  excerpt = Excerpt.of(transcript, wanted.span(), consent, watched) catch mismatch {
     fail LeftOut { reason: "can't use the transcript: {mismatch.reason}" }
   }
 

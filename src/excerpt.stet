@@ -1,6 +1,6 @@
 // What a reader gets of one excerpt: turns of speech under their pseudonyms, marks and credits.
 import ./consent { Consent }
-import ./names { Names }
+import ./names { Names, Pseudonym }
 import ./spans { Span }
 import ./transcript { Screened, Transcript }
 
@@ -23,7 +23,14 @@ pub fn Excerpt.left_out() -> Excerpt {
   Excerpt { blocks: [:mark], credits: [], released_count: 0, withheld_count: 0 }
 }
 
-pub fn Excerpt.of(transcript: Transcript, wanted: Span, consent: Consent) -> Excerpt {
+// `watched` has the names that the packet's other interviews hide. Here they may be somebody
+// else's, so they're only reported.
+pub fn Excerpt.of(
+  transcript: Transcript,
+  wanted: Span,
+  consent: Consent,
+  watched: [Pseudonym],
+) -> Excerpt {
   claim succeeds == (transcript.screen(wanted, consent) succeeds)
   claim if succeeds {
     result.released_count + result.withheld_count == transcript.screen(wanted, consent).size
@@ -34,7 +41,7 @@ pub fn Excerpt.of(transcript: Transcript, wanted: Span, consent: Consent) -> Exc
     entries = transcript.screen(wanted, consent)
     if entries.any(entry => entry is :released(_)) {
       result.blocks.size == group(entries).size and every at, block in group(entries) {
-        result.blocks[at] == block.with_pseudonyms(Names.new(consent.terms.pseudonyms))
+        result.blocks[at] == block.with_pseudonyms(Names.new(consent.terms.pseudonyms, watched))
       }
     } else {
       result.blocks == [:mark]
@@ -46,7 +53,7 @@ pub fn Excerpt.of(transcript: Transcript, wanted: Span, consent: Consent) -> Exc
     if result.blocks.any(block => block is :turn(_)) {
       result.credits.size == consent.terms.credits.size
         and every at, credit in consent.terms.credits {
-          result.credits[at] == Names.new(consent.terms.pseudonyms).replace_in(credit)
+          result.credits[at] == Names.new(consent.terms.pseudonyms, watched).replace_in(credit)
         }
     } else {
       result.blocks == [:mark] and result.credits.is_empty()
@@ -55,7 +62,7 @@ pub fn Excerpt.of(transcript: Transcript, wanted: Span, consent: Consent) -> Exc
 
   // Every text that the reader gets is searched for a leftover name.
   claim if succeeds and result.blocks != [:mark] {
-    listed = Names.new(consent.terms.pseudonyms)
+    listed = Names.new(consent.terms.pseudonyms, watched)
     result.has_lookalike
       == ((any credit in consent.terms.credits { listed.leaves_lookalike(credit) })
         or any block in group(transcript.screen(wanted, consent)) {
@@ -68,7 +75,7 @@ pub fn Excerpt.of(transcript: Transcript, wanted: Span, consent: Consent) -> Exc
   if withheld_count == screened.size { return Excerpt { ..Excerpt.left_out(), withheld_count } }
 
   // Names are replaced a turn at a time, since one may begin in a passage and end in the next.
-  names = Names.new(consent.terms.pseudonyms)
+  names = Names.new(consent.terms.pseudonyms, watched)
   blocks = group(screened)
   credits = consent.terms.credits
   Excerpt {

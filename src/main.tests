@@ -105,12 +105,17 @@ fn packet_of(title: Str, first: List<Text>, second: List<Text>) -> List<Text> {
   lines + second
 }
 
+fn needs_a_look(place: Str) -> Text {
+  "{place} needs a look: a word in it resembles a name that's to be hidden\n"
+}
+
 // ## Tests
 
 test "each interview is released on its own terms" {
   with_archive(() => {
     expect make_packet() == CommandResult {
       stdout: "excerpt 1: 2 released, 1 withheld\nexcerpt 2: 1 released, 0 withheld\n",
+      stderr: needs_a_look("excerpt 2"),  // The farm's Marie may be the one that the mill hides.
     }
 
     expect packet_lines() == packet_of("Anne at work", mill_lines, farm_lines)
@@ -281,6 +286,7 @@ test "a transcript whose edits don't fit its passages is left out, and staff are
     expect run.exit_code == 1
     expect run.stderr
       == "excerpt 1 is left out: can't use the transcript: its passages and edits don't fit together\n"
+        + needs_a_look("excerpt 2")
     expect packet_lines() == packet_of("Anne at work", mark_alone, farm_lines)
   })
 }
@@ -385,8 +391,7 @@ test "staff are told if part of a hidden name is left in an excerpt" {
     run = make_packet()
     expect run.exit_code == 0
     expect run.stderr
-      == "the title needs a look: a word in it resembles a name that's to be hidden\n"
-        + "excerpt 1 needs a look: a word in it resembles a name that's to be hidden\n"
+      == needs_a_look("the title") + needs_a_look("excerpt 1") + needs_a_look("excerpt 2")
   })
 }
 
@@ -399,14 +404,21 @@ fn hide_helene(audience: Str = "schools") {
 
 test "the title gets the pseudonyms of every confirmed interview, even one with no excerpt" {
   late = `"farm-full", "time": {"start_ms": 9000, "end_ms": 9001}`
-  (farm, lines) = each((`"farm-full"`, farm_lines), (late, mark_alone))
+  (farm, lines, stderr) = each(
+    (`"farm-full"`, farm_lines, needs_a_look("excerpt 2")),
+    (
+      late,
+      mark_alone,
+      "excerpt 2 is left out: the transcript has no passage in the time asked for\n",
+    ),
+  )
   with_archive(() => {
     hide_helene()
     write_file(
       "request",
       both.replace("at work", "and Hélène Tremblay").replace(`"farm-full"`, farm),
     )
-    expect not make_packet().stderr.contains("needs a look")
+    expect make_packet().stderr == stderr
     expect packet_lines() == packet_of("Anne and Claire Roy", mill_lines, lines)
   })
 }
@@ -429,8 +441,7 @@ test "staff are told if part of a hidden name is left in the title" {
     write_file("request", both.replace("Marie at work", "Mrs. Tremblay remembers"))
     run = make_packet()
     expect run.exit_code == 0
-    expect run.stderr
-      == "the title needs a look: a word in it resembles a name that's to be hidden\n"
+    expect run.stderr == needs_a_look("the title") + needs_a_look("excerpt 2")
     expect packet_lines() == packet_of("Mrs. Tremblay remembers", mill_lines, farm_lines)
   })
 }
@@ -447,10 +458,6 @@ test "a name in the audience is replaced or reported, as one in the title is" {
     expect make_packet().stderr == if is_reported { warning } else { "" }
     expect packet_lines()[1] == "Prepared for: {shown}"
   })
-}
-
-fn needs_a_look(place: Str) -> Text {
-  "{place} needs a look: a word in it resembles a name that's to be hidden\n"
 }
 
 test "staff are told if one narrator says the name that another hides" {

@@ -42,19 +42,20 @@ type HiddenWord { key: Text, shown_keys: List<Text> }
 // A name that's written in `tokens[from..to]` of a text.
 type Match { from: Size, to: Size, pseudonym: Pseudonym }
 
-pub fn Names.new(pseudonyms: [Pseudonym]) -> Names {
+// The `watched` names are only reported, and not replaced.
+pub fn Names.new(pseudonyms: [Pseudonym], watched: [Pseudonym] = []) -> Names {
   claim result.entries.size == pseudonyms.size
   claim every at, entry in result.entries {
     entry.pseudonym == pseudonyms[at] and entry.keys == keys_of(pseudonyms[at].name)
   }
 
-  claim result.hidden_words == pseudonyms.flat_map(pseudonym => pseudonym.hidden_words())
+  claim result.hidden_words == hidden_words_of(pseudonyms) + hidden_words_of(watched)
 
   var by_first_key = Map<Text, List<Entry>>()
   entries = pseudonyms.map(pseudonym => Entry { pseudonym, keys: keys_of(pseudonym.name) })
   for entry in entries { by_first_key.get_or_insert(entry.keys[0], []).push(entry) }
 
-  hidden_words = pseudonyms.flat_map(pseudonym => pseudonym.hidden_words())
+  hidden_words = hidden_words_of(pseudonyms) + hidden_words_of(watched)
   var hidden_by_key = Map<Text, List<HiddenWord>>()
   for word in hidden_words { hidden_by_key.get_or_insert(word.key, []).push(word) }
 
@@ -68,6 +69,12 @@ pub fn Names.new(pseudonyms: [Pseudonym]) -> Names {
 }
 
 fn keys_of(text: Str) -> List<Text> { tokenize(text).map(token => token.key) }
+
+fn hidden_words_of(pseudonyms: [Pseudonym]) -> List<HiddenWord> {
+  claim result == pseudonyms.flat_map(pseudonym => pseudonym.hidden_words())
+
+  pseudonyms.flat_map(pseudonym => pseudonym.hidden_words())
+}
 
 fn Pseudonym.hidden_words(self) -> List<HiddenWord> {
   claim result.map(word => word.key) == main_words(@name)

@@ -33,5 +33,5 @@ pub fn excerpt_of(passages: [Passage], terms: Terms) -> Excerpt {
     .put("interview", "mill")
     .raw_list("edits", [])
     .put("passages", copy passages)
-  Excerpt.of(json.decode<Transcript>(unedited.finish()), span(0, 1000), consent_to(terms))
+  Excerpt.of(json.decode<Transcript>(unedited.finish()), span(0, 1000), consent_to(terms), [])
 }
