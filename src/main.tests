@@ -487,3 +487,13 @@ test "whichever word of an excerpt another interview hides, it's kept and report
     expect packet_lines().last_items(3) == farm_lines
   })
 }
+
+const names_unknown = "the packet needs a look: without a left-out interview's terms, its names can't be hidden or warned of\n"
+
+test "staff are told that a narrator who has withdrawn may still be named in the title" {
+  with_archive(() => {
+    Peers.mill_status = "withdrawn"
+    expect make_packet().stderr.contains(names_unknown)
+    expect packet_lines()[0] == "Marie at work"
+  })
+}
