@@ -497,3 +497,20 @@ test "staff are told that a narrator who has withdrawn may still be named in the
     expect packet_lines()[0] == "Marie at work"
   })
 }
+
+test "whatever keeps an interview's terms away, its name isn't printed without a warning" {
+  expired = answer("mill", "schools", "granted", mill_terms.replace("2028", "2027")).body
+  (peer, path) = each(("transcripts", "/transcripts/mill-radio"), ("register", "/consent/mill"))
+  trouble = each(
+    Behavior { path, response: :status(404) },
+    Behavior { path, response: :drop },
+    Behavior { path, delay: 1h },
+    Behavior { path, body: expired },
+    Behavior { path, body: answer("mill", "schools", "pending", "null").body },
+  )
+  with_archive(() => {
+    set_peer_behavior(peer, trouble)
+    expect make_packet().stderr.contains(names_unknown)
+    expect packet_lines() == packet_of("Marie at work", mark_alone, farm_lines)
+  })
+}
