@@ -13,7 +13,10 @@
   because a name like Will would raise one in most excerpts.
 - **Should a name be hidden throughout the packet?** It's hidden in its own interview, the title and
   the audience. If another narrator says it, it's left, since it may be someone else's, and staff are
-  warned. There's no warning of a name if its interview's consent isn't confirmed.
+  warned.
+- **Should the title go out when a narrator's consent isn't confirmed?** Her names aren't known then,
+  so "Marie at work" is printed as typed, where it used to get her pseudonym. Staff are told to look
+  at the whole packet. The alternative is a neutral title and audience on any such packet.
 - **What about packets that were already handed out?** They can't be recalled. Only the file at
   `--out` is replaced, and not even that if the request can't be read or the file can't be written.
 

@@ -19,6 +19,7 @@ let the folder `demo/` stand in for both servers:
 It prints this, and exits with 1 because the second narrator has withdrawn:
 
     excerpt 2 is left out: consent isn't granted for this audience
+    the packet needs a look: without a left-out interview's terms, its names can't be hidden or warned of
     excerpt 1: 4 released, 1 withheld
 
 A [request](demo/request.json) has a `title`, an `audience` and a list of `excerpts`. Each names a

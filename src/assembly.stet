@@ -34,7 +34,13 @@ fn Wanted.span(self) -> Span {
 pub type Filled = Text where not it.is_blank(), "can't be blank"
 
 // There's an outcome for each of the request's excerpts, in its order.
-pub data Assembled { title: Heading, audience: Heading, outcomes: List<Outcome> }
+pub data Assembled {
+  title: Heading,
+  audience: Heading,
+  outcomes: List<Outcome>,
+  knows_all_names: Bool,  // if not, the page may have a name that a left-out interview hides
+}
+
 pub type Outcome = included(Excerpt) | left_out(LogLine)
 
 // Text from the request, under the pseudonyms of every interview whose consent was confirmed.
@@ -62,12 +68,17 @@ pub fn assemble(servers: Servers, request: Request) -> Assembled {
     and result.title == heading(request.title, Names.new(sent.pseudonyms(request.audience)))
     and result.audience == heading(request.audience, Names.new(sent.pseudonyms(request.audience)))
 
+  claim last gather returned sent
+    and result.knows_all_names
+      == every wanted in request.excerpts { sent.has_consent(wanted, request.audience) }
+
   gathered = gather(servers, request)
   names = Names.new(gathered.pseudonyms(request.audience))
   Assembled {
     title: heading(request.title, names),
     audience: heading(request.audience, names),
     outcomes: request.excerpts.map(wanted => gathered.outcome(wanted, request.audience)),
+    knows_all_names: request.excerpts.all(wanted => gathered.has_consent(wanted, request.audience)),
   }
 }
 
@@ -146,6 +157,15 @@ fn Gathered.pseudonyms(self, audience: Str) -> List<Pseudonym> {
   }
 
   listed
+}
+
+fn Gathered.has_consent(self, wanted: Wanted, audience: Str) -> Bool {
+  :arrived(source) = @transcripts[wanted.transcript] else return false
+  _ = consent_from(@answers[source.interview], source.interview, audience, @now) catch _ {
+    return false
+  }
+
+  true
 }
 
 fn heading(text: Str, names: Names) -> Heading {

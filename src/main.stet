@@ -103,6 +103,12 @@ fn report(assembled: Assembled) {
     }
   }
 
+  if not assembled.knows_all_names {
+    Log.line(
+      "the packet needs a look: without a left-out interview's terms, its names can't be hidden or warned of"
+    )
+  }
+
   for at, outcome in assembled.outcomes {
     :included(excerpt) = outcome else continue
     Console.line(

@@ -109,6 +109,8 @@ fn needs_a_look(place: Str) -> Text {
   "{place} needs a look: a word in it resembles a name that's to be hidden\n"
 }
 
+const names_unknown = "the packet needs a look: without a left-out interview's terms, its names can't be hidden or warned of\n"
+
 // ## Tests
 
 test "each interview is released on its own terms" {
@@ -157,7 +159,8 @@ test "once consent is withdrawn, the next packet has nothing from that interview
     Peers.mill_status = "withdrawn"
     run = make_packet()
     expect run.exit_code == 1
-    expect run.stderr == "excerpt 1 is left out: consent isn't granted for this audience\n"
+    expect run.stderr
+      == "excerpt 1 is left out: consent isn't granted for this audience\n" + names_unknown
     expect packet_lines() == packet_of("Marie at work", mark_alone, farm_lines)
   })
 }
@@ -261,7 +264,7 @@ test "consent that expires while the register is answering doesn't count" {
     terms = mill_terms.replace("2028-01-01T00:00:00Z", "2027-03-01T09:00:10Z")
     body = answer("mill", "schools", "granted", terms).body
     set_peer_behavior("register", Behavior { path: "/consent/mill", body, delay: 20s })
-    expect make_packet().stderr == "excerpt 1 is left out: consent has expired\n"
+    expect make_packet().stderr == "excerpt 1 is left out: consent has expired\n" + names_unknown
   })
 }
 
@@ -487,8 +490,6 @@ test "whichever word of an excerpt another interview hides, it's kept and report
     expect packet_lines().last_items(3) == farm_lines
   })
 }
-
-const names_unknown = "the packet needs a look: without a left-out interview's terms, its names can't be hidden or warned of\n"
 
 test "staff are told that a narrator who has withdrawn may still be named in the title" {
   with_archive(() => {
