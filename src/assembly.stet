@@ -92,6 +92,9 @@ fn gather(servers: Servers, request: Request) -> Gathered {
     }
   }
 
+  // No transcript is asked for once the register has been.
+  claim before Servers.transcript(_, _) { Servers.consent_answer never called }
+
   // No transcript stands in for another.
   claim every id, fetched in result.transcripts {
     if fetched is :arrived(transcript) { transcript.id == id }
@@ -160,6 +163,11 @@ fn Gathered.pseudonyms(self, audience: Str) -> List<Pseudonym> {
 }
 
 fn Gathered.has_consent(self, wanted: Wanted, audience: Str) -> Bool {
+  claim result
+    == (@transcripts.get(wanted.transcript) is some(:arrived(fetched))
+      and @answers.get(fetched.interview) is some(:arrived(answer))
+      and confirm(answer, fetched.interview, audience, @now) succeeds)
+
   :arrived(source) = @transcripts[wanted.transcript] else return false
   _ = consent_from(@answers[source.interview], source.interview, audience, @now) catch _ {
     return false
