@@ -355,6 +355,22 @@ test "a slow run can't overwrite the packet of a later one, which saw consent wi
   })
 }
 
+test "a slow run can't take the file back while a later one is still waiting" {
+  with_archive(() => {
+    set_peer_behavior("register", Behavior { path: "/consent/farm", delay: 20s })
+    (slow, later) = tasks.all(
+      () => make_packet(),
+      () => {
+        _ = tasks.sleep(5s)
+        Peers.mill_status = "withdrawn"
+        make_packet()
+      },
+    )
+    expect (slow.exit_code, later.exit_code) == (3, 1)
+    expect packet_lines() == packet_of("Marie at work", mark_alone, farm_lines)
+  })
+}
+
 test "whatever fails, each interview is released on its terms or not at all" {
   with_archive(() => {
     run = simulate(() => make_packet())

@@ -215,6 +215,8 @@ test "part of a name is noticed if it's listed in lower case, or typed joined or
     ("Tremblay", "Mrs. T[remblay] came."),
     ("Hélène Tremblay", "Write to htremblay@mail.example."),
     ("Ann Roy", "See archive.example/annroy."),
+    ("Ann Roy", "It's r-o-y."),
+    ("Ivan Koval", "Write to ikoval@mail.example."),
     ("ONeil", "Mr. O'Neil came."),
     ("J.T.", "JT came."),
     ("Marie roy", "Mrs. Roy came."),
