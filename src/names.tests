@@ -33,6 +33,7 @@ test "a name is found however it was typed" {
 
 test "a name is found in other scripts" {
   expect replaced("我叫陈美。") == "我叫林芳。"
+  expect Names.new([pseudonym("김민", "Jo")]).replace_in(unicode.nfd("김민")) == "Jo"
   expect replaced("ᐅᕙᖓ ᐊᓂ.") == "ᐅᕙᖓ ᓕᓴ."
 }
 
