@@ -51,3 +51,8 @@ test "a text has the same keys wherever it stands" (first: Text, second: Text) {
   apart = tokenize(first) + tokenize(second)
   expect tokenize("{first}\n{second}").map(token => token.key) == apart.map(token => token.key)
 }
+
+test "a text has the same keys whether its letters are composed or not" (text: Text, number: u16) {
+  sample = "{text}{Char.of(number) else ' '}"
+  expect keys(unicode.nfd(sample)) == keys(unicode.nfc(sample))
+}
