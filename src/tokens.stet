@@ -11,6 +11,7 @@ type Kind =
   | attached   // an accent or an invisible character, which goes with what's before it
   | separator  // a space or a hyphen, so that "Jean Paul" is the same name as "Jean-Paul"
   | single     // a token by itself
+  | jamo       // the vowel or last consonant of a Korean syllable that's stored as its letters
 
 pub fn tokenize(text: Str) -> List<Token> {
   claim every token in result { token.start < token.end <= text.size }
@@ -22,7 +23,8 @@ pub fn tokenize(text: Str) -> List<Token> {
     end = start + c.utf8_size()
     match (previous, kind) {
       (_, :separator) | (:separator, :attached) => {}
-      (:letter, :letter) | (_, :attached) => tokens[tokens.size - 1].end = end
+      (:letter, :letter) | (:single | :jamo, :jamo) | (_, :attached) =>
+        tokens[tokens.size - 1].end = end
       else => tokens.push(Token { start, end, key: "" })
     }
 
@@ -36,6 +38,7 @@ pub fn tokenize(text: Str) -> List<Token> {
 fn kind_of(c: Char) -> Kind {
   if c.is_space() or c is '-' | '\u{2010}' | '\u{2011}' | '\u{200b}' { return :separator }
   if is_apostrophe(c) { return :single }
+  if c is '\u{1160}'..='\u{11ff}' { return :jamo }
   if unicode.is_letter(c) {
     return if joins_words(unicode.script(c)) { :single } else { :letter }
   }
