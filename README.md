@@ -41,7 +41,9 @@ so a run that fails doesn't leave old words there. Nothing else is kept between 
 
 Only the names that the register lists are replaced, so list each form: "Hélène Tremblay", "Hélène"
 and "Tremblay". If a word that's left resembles part of one, standard error says that the excerpt,
-the title or the audience "needs a look". Read it before you hand the packet out.
+the title or the audience "needs a look". Read it before you hand the packet out. A word that only
+looks like a listed name can be replaced too, with no warning. To keep "Sault Ste. Marie", have the
+register list it as its own replacement.
 
 ## The servers
 
@@ -65,18 +67,22 @@ holds its start but not its end.
 **Proved,** taking the servers' answers as true, for runs that don't crash:
 - *Consent.* An answer counts as consent exactly when it's an unexpired grant, with terms, for the
   transcript's interview and the request's audience. An excerpt is included exactly when this run
-  has such an answer, and a sound transcript with a passage in the time asked for.
+  has such an answer, and a sound transcript with a passage in the time asked for. No transcript is
+  asked for once the register has been.
 - *Edits.* A transcript is sound exactly when each clip and passage lies within its own version of
   the recording, and no version lasts 2^53 ms or more.
 - *Restrictions.* A passage is withheld exactly when one of its moments, followed back through any
   number of edits, is restricted. Every released moment has a known place in the original.
-- *Words.* Every other passage of an included excerpt is on the page, in order and under its
-  speaker. Its text is unchanged but for the names, and escaped for HTML.
+- *Words.* Every other passage of an included excerpt is on the page, in the transcript's order and
+  under its speaker. Its text is escaped for HTML, and unchanged but for what's taken to be a listed
+  name. That can be an ordinary word, such as the first of "Will you come?".
 - *Names.* Wherever a name that an interview lists is written in its words, speakers or credits, or
   in the title or the audience, a pseudonym takes its place. It gets its own, unless it lies within
-  another listed name. "rose" in a sentence doesn't count as Rose, nor "Don't" as Don.
-- *Leftover names.* If one of a name's main words is left in any of those places, that excerpt, title
-  or audience is flagged for a look, unless the name's own pseudonym has that word too.
+  another listed name, or two differ only in accents, capitals or layout. In a sentence, "rose"
+  doesn't count as Rose, nor "d'amour" as D'Amour, nor "Don't" as Don.
+- *Leftover names.* If a main word of a name that any confirmed interview lists is left in any
+  excerpt, the title or the audience, that's flagged for a look, unless the name's own pseudonym has
+  that word too. The whole packet is flagged exactly when some excerpt's consent isn't confirmed.
 - *Credits.* An excerpt that has any words is followed on the page by all of its credits.
 - *Marks.* Every mark is the same, and a run of withheld passages gets just one. An excerpt with
   nothing released is one mark and no credit, whatever the reason.
@@ -86,10 +92,11 @@ holds its start but not its end.
 **Where the proofs stop.** These are only tested:
 - Fetching and reading the answers: retries, time limits, caches, redirects, that an answer which
   arrives is kept, and what happens when a server or the disk fails.
-- That consent is asked for last, and that the clock is read after it.
+- That expiry is judged by the clock, as it's read after the register's last answer.
 - What counts as a name being written: splitting a text into words, ignoring accents and capitals,
-  telling that a word is in lower case or ends in "n't", and choosing between Côté and Cote.
-- Which of a name's words are its main ones, noticing one that has an ending or is split in two,
+  telling that a word is a single one, is in lower case or ends in "n't", and choosing between Côté
+  and Cote.
+- Which of a name's words are its main ones, noticing one that's in pieces or inside a longer word,
   and printing the warning for what's flagged.
 - Printing the title and the audience at the top of the page, the report and the exit codes.
 - That reserving the file clears an earlier packet and stops a slower run, and that saving writes it.
