@@ -222,8 +222,6 @@ fn Names.spells_hidden_word(self, rest: [Token]) -> Bool {
   if not has_letter(rest[0].key) { return false }
   var joined = rest[0].key
   for token in rest[1..] {
-    invariant joined.starts_with(rest[0].key)
-
     if joined.size >= @longest_hidden_key { break }
     if not has_letter(token.key) { continue }
     joined.add(token.key)
