@@ -71,8 +71,6 @@ pub fn Names.new(pseudonyms: [Pseudonym], watched: [Pseudonym] = []) -> Names {
 fn keys_of(text: Str) -> List<Text> { tokenize(text).map(token => token.key) }
 
 fn hidden_words_of(pseudonyms: [Pseudonym]) -> List<HiddenWord> {
-  claim result == pseudonyms.flat_map(pseudonym => pseudonym.hidden_words())
-
   pseudonyms.flat_map(pseudonym => pseudonym.hidden_words())
 }
 
